@@ -1,0 +1,24 @@
+# Notes
+
+## Open questions
+The spec is silent on these. Each says what the program does until the owner decides.
+
+1. **What does "checks each door alone" mean for a room with several doors?** The older module
+   tests each door against the whole load of the room that it leaves, as if it were the only one.
+   So the new check can also clear a door that the older one failed.
+2. **How does a crowd divide between doors?** By their widths, among the doors that still lead to an
+   open exit. People don't look ahead to avoid a narrow door further on.
+3. **Must the other doors carry everyone when an exit is unavailable?** Yes, at the same width per
+   person. Some codes ask for less, such as half of the capacity, so this may be stricter than yours.
+4. **May people walk a route backwards when their exit is unavailable?** No. They only follow
+   declared routes, and are reported as having no route if none is left.
+
+## Rules that must always hold
+1. Every occupant is counted at exactly one final exit, or is reported as having no route. Nobody is
+   said to have no route while they have one, and nobody leaves by an unavailable exit.
+2. A door is checked against everyone who passes through it, wherever they started.
+3. Splitting a crowd between doors never loses or invents anyone, and rounding never overloads a
+   door when the doors together have room.
+4. Circular routes are refused.
+5. Every overloaded door is reported, and always names the rooms feeding it.
+6. The room loads and the older verdicts are the older Python module's, unchanged.
