@@ -1,0 +1,44 @@
+import json
+
+fn plan_with_room(fields: Str) -> Plan { Plan.read(`{"doors": [], "rooms": [{` + fields + "}]}") }
+
+test "a code's factors are read exactly" {
+  code = Code.read(`{"area_per_person": {"office": 9.3}, "width_per_person": 0.00381}`)
+  expect code.area_per_person.get("office") == 9.3 and code.width_per_person == 0.00381
+}
+
+test "a plan needs no corridors" {
+  expect plan_with_room(`"name": "Café", "use": "dining", "area": 12.5`)
+    == Plan { rooms: [Room { name: "Café", use: "dining", area: 12.5 }], doors: [] }
+}
+
+test "a measure has to be above 0, and is never rounded" {
+  area = each("0", "-1", "1.0000001", "1e30", "null")
+  expect plan_with_room(`"name": "A", "use": "office", "area": ` + area) fails json.Error {
+    path: "rooms[0].area",
+    ..,
+  }
+}
+
+test "a name is one line that isn't blank" {
+  name = each(`""`, `" "`, `"A\nB"`, `"A\u001b[2J"`, `"A\u202e"`)
+  expect plan_with_room(`"use": "office", "area": 1, "name": ` + name) fails json.Error {
+    path: "rooms[0].name",
+    ..,
+  }
+}
+
+test "a missing, unknown or repeated field is refused" {
+  fields = each(
+    `"name": "A", "area": 1`,
+    `"name": "A", "use": "office", "area": 1, "seats": 9`,
+    `"name": "A", "use": "office", "area": 1, "area": 2`,
+  )
+  expect plan_with_room(fields) fails json.Error { .. }
+}
+
+test "a use can't have two factors" {
+  expect Code.read(
+    `{"area_per_person": {"office": 9, "office": 90}, "width_per_person": 5}`
+  ) fails json.Error { .. }
+}
