@@ -1,0 +1,124 @@
+// A plan whose names have been resolved, with its spaces in the order that people walk through
+// them.
+import graph
+import ./inputs { Code, Measure, Plan }
+
+pub data Room { use: Text, area: Measure, area_per_person: Measure }
+pub data Space { name: Text, room: Room? }  // A space that isn't a room is a corridor.
+
+// `from` and `to` are positions among a building's spaces. One past the last is the outside.
+pub data Door { name: Text, from: Size, to: Size, width: Measure }
+
+// Every door leads to a later space, so no route can be circular. The doors are in the order of the
+// spaces that they leave.
+pub type Building {
+  pub readonly spaces: List<Space>,
+  pub readonly doors: List<Door>,
+  pub readonly width_per_person: Measure,
+} where every door in doors { door.from < door.to <= spaces.size }
+  claim every i in 0..@doors.size {
+    every j in i..@doors.size { @doors[i].from <= @doors[j].from }
+  }
+
+pub type Refusal =
+  | reserved_name
+  | repeated_space(name: Text)
+  | repeated_door(name: Text)
+  | unknown_use(room: Text, use: Text)
+  | unknown_space(door: Text, space: Text)
+  | circular_route(spaces: List<Text>)
+
+pub fn Refusal.message(self) -> Text {
+  match self {
+    :reserved_name => "a room or corridor can't be named \"{inputs.outside}\""
+    :repeated_space(name) => "two rooms or corridors are named \"{name}\""
+    :repeated_door(name) => "two doors are named \"{name}\""
+    :unknown_use(room, use) => "room \"{room}\": the code has no factor for \"{use}\""
+    :unknown_space(door, space) => "door \"{door}\": no room or corridor is named \"{space}\""
+    :circular_route(spaces) => "circular route: {spaces.join(" -> ")} -> {spaces[0]}"
+  }
+}
+
+pub fn Building.new(plan: Plan, code: Code) -> Building {
+  declared = declared_spaces(plan, code)
+  order = walking_order(declared, resolve_doors(plan, declared))
+  spaces = order.map(at => declared[at])
+  doors = resolve_doors(plan, spaces).sorted_by(door => door.from)
+  Building { spaces, doors, width_per_person: code.width_per_person }
+}
+
+fn declared_spaces(plan: Plan, code: Code) -> List<Space> {
+  var spaces = List<Space>()
+  for room in plan.rooms {
+    area_per_person =
+      code.area_per_person.get(room.use) else fail Refusal.unknown_use(room.name, room.use)
+    spaces.push(Space {
+      name: room.name,
+      room: Room { use: room.use, area: room.area, area_per_person },
+    })
+  }
+
+  for name in plan.corridors { spaces.push(Space { name, room: none }) }
+
+  spaces
+}
+
+fn positions_by_name(spaces: [Space]) -> Map<Text, Size> {
+  var positions = Map<Text, Size>()
+  for at, space in spaces {
+    if space.name == inputs.outside { fail Refusal.reserved_name }
+    if positions.has(space.name) { fail Refusal.repeated_space(space.name) }
+    positions[space.name] = at
+  }
+
+  positions
+}
+
+fn resolve_doors(plan: Plan, spaces: [Space]) -> List<Door> {
+  positions = positions_by_name(spaces)
+  var doors = List<Door>(), names = Set<Text>()
+  for door in plan.doors {
+    if names.has(door.name) { fail Refusal.repeated_door(door.name) }
+    names.add(door.name)
+
+    from = positions.get(door.from) else fail Refusal.unknown_space(door.name, door.from)
+    to = if door.to == inputs.outside {
+      spaces.size
+    } else {
+      positions.get(door.to) else fail Refusal.unknown_space(door.name, door.to)
+    }
+
+    doors.push(Door { name: door.name, from, to, width: door.width })
+  }
+
+  doors
+}
+
+// Returns the positions of the spaces, each after all of those that lead into it.
+fn walking_order(spaces: [Space], doors: [Door]) -> List<u32> {
+  var entered_from = List.filled(spaces.size, List<Int>())
+  for door in doors {
+    if door.to < spaces.size { entered_from[door.to].push(door.from) }
+  }
+
+  graph.Graph.of_lists(entered_from).reverse_toposort() catch cycle {
+    // The graph's edges point against the flow of people.
+    fail Refusal.circular_route(cycle.nodes.reversed().map(at => spaces[at].name))
+  }
+}
+
+// The `to` of a final exit.
+pub fn Building.outside(self) -> Size { @spaces.size }
+
+// Returns the range of `doors` that lead out of a space.
+pub fn Building.doors_from(self, space: Size) -> (Size, Size) {
+  claim result.0 <= result.1 <= @doors.size
+  claim every at, door in @doors {
+    (at < result.0) == (door.from < space) and (at < result.1) == (door.from <= space)
+  }
+
+  (
+    @doors.partition_point(door => door.from < space),
+    @doors.partition_point(door => door.from <= space),
+  )
+}
