@@ -1,0 +1,1 @@
+# files: older/occupancy.py

@@ -1,0 +1,47 @@
+// These tests run the real main, and the real Python, on a simulated machine.
+import server/scenarios { CommandResult, run_command, write_file }
+
+const example_code: [u8] = embed "../example/code.json"
+const example_plan: [u8] = embed "../example/centre.json"
+const example_report: [u8] = embed "../example/centre.txt"
+
+fn with_example(scene: fn()) {
+  scenarios.run(main, autostart: false, () => {
+    write_file("code", example_code)
+    write_file("plan", example_plan)
+    scene()
+  })
+}
+
+fn refused(message: Str) -> CommandResult {
+  CommandResult { exit_code: 2, stderr: "occupancy: {message}\n" }
+}
+
+test "the example's report" with scenarios {
+  with_example(() => {
+    expect run_command("code plan") == CommandResult { stdout: example_report.utf8_lossy() }
+  })
+}
+
+test "a file that can't be used is named, and nothing is reported" with scenarios {
+  with_example(() => {
+    expect run_command("code lost") == refused("lost: no such file or folder")
+
+    write_file("plan", `{"rooms": [{"name": "A", "use": "office", "area": 0}], "doors": []}`)
+    expect run_command("code plan") == refused("plan: rooms[0].area: must be above 0")
+
+    write_file("code", "\{\"width_per_person\": 5,\n oops")
+    expect run_command("code plan")
+      == refused("code: must be JSON, but has a syntax error at line 2, column 2")
+  })
+}
+
+test "a circular route is refused" with scenarios {
+  with_example(() => {
+    write_file(
+      "plan",
+      example_plan.replace(`"to": "outside", "width": 1100`, `"to": "Hall", "width": 1100`),
+    )
+    expect run_command("code plan") == refused("plan: circular route: Lobby -> Hall -> Lobby")
+  })
+}

@@ -1,0 +1,42 @@
+// What the older Python module, older/occupancy.py, says of a building. older.py answers the port.
+import glue
+import ./building { Building, Door, Space }
+import ./inputs { Measure }
+
+pub type People = Int where it >= 0
+
+pub data Survey {
+  loads: List<People>,     // for each space
+  doors_pass: List<Bool>,  // for each door
+}
+
+pub port Older {
+  check(spaces: [Space], doors: [Door], width_per_person: Measure) readonly -> Survey
+    fails glue.LibraryError
+}
+
+pub table SurveyError | message: Str {
+  wrong_size          | "the older module didn't give one answer for each room and door"
+  too_many_people     | "the rooms hold more people than can be counted"
+}
+
+// Nothing is proved about the Python, so its answer is checked for what later steps rely on.
+pub fn survey(site: Building) -> Survey {
+  claim if succeeds {
+    result.loads.size == site.spaces.size and result.doors_pass.size == site.doors.size
+  }
+
+  claim if succeeds { result.loads.sum() <= Int.max_value() }
+
+  answer = Older.check(site.spaces, site.doors, site.width_per_person)
+  if answer.loads.size != site.spaces.size or answer.doors_pass.size != site.doors.size {
+    fail SurveyError.wrong_size
+  }
+
+  var total = 0
+  for load in answer.loads {
+    total = total.checked_add(load) else fail SurveyError.too_many_people
+  }
+
+  answer
+}
