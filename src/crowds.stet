@@ -1,0 +1,120 @@
+// Divides a crowd between doors, in whole people.
+import ./older { People }
+
+pub type Width = Int where it > 0
+
+// Returns how many people take each door. It's as if they left one by one, each by the door that
+// would then have the fewest people for its width, or the first such door (Jefferson's method).
+// Rounding each door's share by itself could overload one door while another had room.
+pub fn split(crowd: People, widths: [Width]) -> List<People> {
+  require widths.size > 0
+  claim result.size == widths.size
+
+  // **Nobody is lost to rounding,** and nobody is invented.
+  claim result.sum() == crowd
+  claim is_balanced(result, widths)
+
+  var shares = rounded_down_shares(crowd, widths)
+  for placed in shares.sum()..crowd {
+    invariant shares.size == widths.size and shares.sum() == placed and is_balanced(shares, widths)
+
+    shares[roomiest(shares, widths)] += 1
+  }
+
+  shares
+}
+
+// No door is more crowded than any other would be with one more person.
+pub spec fn is_balanced(shares: [People], widths: [Width]) -> Bool {
+  shares.size == widths.size and every i in 0..shares.size {
+    every j in 0..shares.size { shares[i] * widths[j] <= (shares[j] + 1) * widths[i] }
+  }
+}
+
+// This leaves fewer people over than there are doors.
+fn rounded_down_shares(crowd: People, widths: [Width]) -> List<People> {
+  require widths.size > 0
+  claim result.sum() <= crowd and is_balanced(result, widths)
+
+  var total: i128 = 0
+  for width in widths { total += width }
+
+  var shares = List<People>()
+  for at, width in widths {
+    invariant shares.size == at and shares.sum() * total <= crowd * widths[..at].sum()
+    invariant every i in 0..at { shares[i] == crowd * widths[i] / total }
+
+    shares.push(Int(i128(crowd) * width / total))
+  }
+
+  prove every i in 0..widths.size {
+    every j in 0..widths.size { shares[i] * widths[j] <= (shares[j] + 1) * widths[i] }
+  } by {
+    rounding_down_is_balanced(crowd, total, widths[i], widths[j])
+  }
+
+  shares
+}
+
+proof fn rounding_down_is_balanced(crowd: Int, total: Int, a: Int, b: Int) {
+  require crowd >= 0 and total > 0 and a > 0 and b > 0
+  claim (crowd * a / total) * b <= (crowd * b / total + 1) * a
+
+  prove (crowd * a / total) * total * b <= crowd * a * b
+  prove crowd * b * a <= (crowd * b / total + 1) * total * a
+}
+
+// Returns the first of the doors that one more person would leave least crowded.
+fn roomiest(shares: [People], widths: [Width]) -> Size {
+  require shares.size == widths.size and widths.size > 0
+  claim result < widths.size
+  claim every i in 0..widths.size {
+    (shares[result] + 1) * widths[i] <= (shares[i] + 1) * widths[result]
+  }
+
+  var best: Size = 0
+  for at in 0..widths.size {
+    invariant best < widths.size
+    invariant every i in 0..at {
+      (shares[best] + 1) * widths[i] <= (shares[i] + 1) * widths[best]
+    }
+
+    if (i128(shares[at]) + 1) * widths[best] < (i128(shares[best]) + 1) * widths[at] { best = at }
+  }
+
+  best
+}
+
+// **Rounding never overloads a door** if the doors together have room for the crowd.
+pub proof fn fits_if_there_is_room(crowd: People, widths: [Width], per_person: Width, door: Size) {
+  require door < widths.size and crowd <= widths.sum(width => width / per_person)
+  claim split(crowd, widths)[door] <= widths[door] / per_person
+
+  // If this door were over its capacity, the balance would make every other one full.
+  shares = split(crowd, widths)
+  if shares[door] > widths[door] / per_person {
+    prove every i in 0..widths.size { shares[i] >= widths[i] / per_person } by {
+      full_beside_overloaded(shares[door], widths[door], shares[i], widths[i], per_person)
+    }
+
+    prove every n in 0..=widths.size {
+      shares[..n].sum()
+        >= widths[..n].sum(width => width / per_person) + if door < n { 1 } else { 0 }
+    }
+  }
+}
+
+proof fn full_beside_overloaded(
+  share: Int,
+  width: Int,
+  other_share: Int,
+  other_width: Int,
+  per_person: Int,
+) {
+  require width > 0 and other_width > 0 and per_person > 0 and other_share >= 0
+  require share > width / per_person and share * other_width <= (other_share + 1) * width
+  claim other_share >= other_width / per_person
+
+  prove share * per_person > width
+  prove (other_share + 1) * per_person * width > other_width * width
+}
