@@ -122,3 +122,12 @@ pub fn Building.doors_from(self, space: Size) -> (Size, Size) {
     @doors.partition_point(door => door.from <= space),
   )
 }
+
+// The most people that a door is wide enough for.
+pub fn Building.capacity(self, door: Door) -> Int {
+  claim result * @width_per_person.units
+    <= door.width.units
+    < (result + 1) * @width_per_person.units
+
+  door.width.units / @width_per_person.units
+}

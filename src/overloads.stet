@@ -1,0 +1,112 @@
+// The new door check: which doors are too narrow for all who pass through, and who feeds them.
+import ./building { Building }
+import ./evacuation { Evacuation }
+import ./older { People }
+import ./routes
+
+// These are positions among a building's doors and spaces.
+pub data Overload { door: Size, fed_by: List<Size> }
+
+pub spec fn is_too_narrow(site: Building, door: building.Door, people: Int) -> Bool {
+  people * site.width_per_person.units > door.width.units
+}
+
+pub fn find(site: Building, loads: [People], flow: Evacuation) -> List<Overload> {
+  proved require evacuation.accounts_for(flow, site, loads)
+
+  // **Every overloaded door is found,** and no other.
+  claim every at, door in site.doors {
+    result.any(overload => overload.door == at) == is_too_narrow(site, door, flow.through[at])
+  }
+
+  // **Each names the rooms feeding it,** and there's always at least one.
+  claim every overload in result { names_feeders(overload, site, loads, doors_in_use(flow)) }
+
+  is_used = doors_in_use(flow)
+  var overloads = List<Overload>()
+  for at, door in site.doors {
+    invariant every overload in overloads {
+      overload.door < at and names_feeders(overload, site, loads, is_used)
+    }
+
+    invariant every done in 0..at {
+      overloads.any(overload => overload.door == done)
+        == is_too_narrow(site, site.doors[done], flow.through[done])
+    }
+
+    if flow.through[at] <= site.capacity(door) { continue }
+
+    proof some_room_feeds(site, loads, flow, is_used, at, door.from)
+    overloads.push(Overload { door: at, fed_by: rooms_feeding(site, loads, is_used, door.from) })
+  }
+
+  overloads
+}
+
+fn doors_in_use(flow: Evacuation) -> List<Bool> {
+  claim result.size == flow.through.size
+  claim every door, people in flow.through { result[door] == (people > 0) }
+
+  flow.through.map(people => people > 0)
+}
+
+// Crowds mix where they meet, so a room feeds every door that people use beyond a space it feeds.
+pub spec fn feeds(site: Building, loads: [People], is_used: [Bool], room: Int, space: Int) -> Bool {
+  0 <= room < loads.size and loads[room] > 0 and routes.leads_to(site, is_used, room, space)
+}
+
+pub spec fn names_feeders(
+  overload: Overload,
+  site: Building,
+  loads: [People],
+  is_used: [Bool],
+) -> Bool {
+  overload.door < site.doors.size and overload.fed_by.size > 0 and every room in 0..loads.size {
+    overload.fed_by.has(room) == feeds(site, loads, is_used, room, site.doors[overload.door].from)
+  }
+}
+
+fn rooms_feeding(site: Building, loads: [People], is_used: [Bool], space: Size) -> List<Size> {
+  require loads.size == site.spaces.size and is_used.size == site.doors.size and space < loads.size
+  claim every room in 0..loads.size { result.has(room) == feeds(site, loads, is_used, room, space) }
+
+  is_upstream = routes.spaces_leading_to(site, is_used, space)
+  var rooms = List<Size>()
+  for room, load in loads {
+    if load > 0 and is_upstream[room] { rooms.push(room) }
+  }
+
+  rooms
+}
+
+// The people at a door came from somewhere, so walking back from it ends in an occupied room.
+proof fn some_room_feeds(
+  site: Building,
+  loads: [People],
+  flow: Evacuation,
+  is_used: [Bool],
+  door: Size,
+  goal: Int,
+) {
+  require evacuation.accounts_for(flow, site, loads) and is_used.size == site.doors.size
+  require every at, people in flow.through { is_used[at] == (people > 0) }
+  require door < site.doors.size
+    and is_used[door]
+    and routes.leads_to(site, is_used, site.doors[door].from, goal)
+  decreases site.doors[door].from
+  claim any room in 0..loads.size { feeds(site, loads, is_used, room, goal) }
+
+  space = site.doors[door].from
+  if loads[space] > 0 {
+    prove feeds(site, loads, is_used, space, goal)
+    return
+  }
+
+  prove evacuation.leaving(site, flow.through, space) > 0
+  prove evacuation.entering(site, flow.through, space) > 0
+  prove any at in 0..site.doors.size { site.doors[at].to == space and is_used[at] }
+  if range_list(0, site.doors.size).find_where(at => site.doors[at].to == space and is_used[at])
+      is some(way_in) {
+    some_room_feeds(site, loads, flow, is_used, way_in, goal)
+  }
+}
