@@ -110,6 +110,10 @@ fn walking_order(spaces: [Space], doors: [Door]) -> List<u32> {
 // The `to` of a final exit.
 pub fn Building.outside(self) -> Size { @spaces.size }
 
+pub fn Building.name_of(self, space: Size) -> Str {
+  if space == @outside() { inputs.outside } else { @spaces[space].name }
+}
+
 // Returns the range of `doors` that lead out of a space.
 pub fn Building.doors_from(self, space: Size) -> (Size, Size) {
   claim result.0 <= result.1 <= @doors.size

@@ -8,8 +8,9 @@ import json
 import system
 import ./building { Building }
 import ./inputs { Code, Plan }
-import ./older
+import ./older { Survey }
 import ./report
+import ./trials { Trial }
 
 // Checks each door of a building against everyone who passes through it on the way out.
 data Options {
@@ -29,7 +30,8 @@ fn read_input<T: Owned>(file: cli.File, parse: fn([u8]) -> T fails json.Error) -
   }
 }
 
-fn run(options: Options) {
+// Returns whether the building passes.
+fn run(options: Options) -> Bool {
   code = read_input(options.code, source => Code.read(source))
   plan = read_input(options.plan, source => Plan.read(source))
   site = Building.new(plan, code) catch refusal {
@@ -45,7 +47,16 @@ fn run(options: Options) {
     }
   }
 
+  inspect(site, survey)
+}
+
+// Prints the report, and returns whether the building passes.
+fn inspect(site: Building, survey: Survey) -> Bool {
+  all_open = Trial.run(site, survey.loads)
   print(report.room_loads(site, survey.loads))
+  print(report.verdicts(site, survey, all_open))
+  print(report.outcome(site, survey, all_open))
+  all_open.passes()
 }
 
 fn print(section: Str) {
@@ -54,9 +65,9 @@ fn print(section: Str) {
 
 fn main() -> u8 {
   options = cli.read<Options>("occupancy") catch e { return cli.report(e) }
-  run(options) catch e {
+  passes = run(options) catch e {
     return io.report(2, "occupancy: {system.unquoted_line(e.reason)}")
   }
 
-  0
+  if passes { 0 } else { 1 }
 }

@@ -19,7 +19,8 @@ fn refused(message: Str) -> CommandResult {
 
 test "the example's report" with scenarios {
   with_example(() => {
-    expect run_command("code plan") == CommandResult { stdout: example_report.utf8_lossy() }
+    expect run_command("code plan")
+      == CommandResult { exit_code: 1, stdout: example_report.utf8_lossy() }
   })
 }
 

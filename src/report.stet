@@ -2,9 +2,20 @@
 import unicode
 import ./building { Building }
 import ./inputs { Measure }
-import ./older { People }
+import ./older { People, Survey }
+import ./trials { Trial, Verdict }
 
 fn plain(measure: Measure) -> Text { measure.text().without_trailing_zeros() }
+
+fn pass_or_fail(passes: Bool) -> Str {
+  if passes { "pass" } else { "FAIL" }
+}
+
+table verdict_word(verdict: Verdict) -> Str {
+  :wide_enough => "pass"
+  :overloaded  => "FAIL"
+  :unused      => "unused"
+}
 
 pub fn room_loads(site: Building, loads: [People]) -> Text {
   var rows: List<List<Text>> = [["Room", "Use", "Area", "People"]]
@@ -15,4 +26,63 @@ pub fn room_loads(site: Building, loads: [People]) -> Text {
 
   rows.push(["Total", "", "", "{loads.sum()}"])
   "Room loads\n" + unicode.format_table(rows, [:left, :left, :right, :right])
+}
+
+// Sets the two verdicts on each door side by side, each after the crowd that it's based on.
+pub fn verdicts(site: Building, survey: Survey, trial: Trial) -> Text {
+  new_verdicts = trial.verdicts()
+  var rows: List<List<Text>> = [
+    ["Door", "From", "To", "Width", "Capacity", "Own room", "Older", "On routes", "New"],
+  ]
+  for at, door in site.doors {
+    rows.push([
+      door.name,
+      site.name_of(door.from),
+      site.name_of(door.to),
+      plain(door.width),
+      "{site.capacity(door)}",
+      "{survey.loads[door.from]}",
+      pass_or_fail(survey.doors_pass[at]),
+      "{trial.flow.through[at]}",
+      verdict_word(new_verdicts[at]),
+      trials.difference(survey.doors_pass[at], new_verdicts[at])?.name else "",
+    ])
+  }
+
+  "\nDoors, with every exit open\n"
+    + unicode.format_table(rows, [:left, :left, :left, :right, :right, :right, :left, :right])
+}
+
+// Says where everyone ends up, and which doors are overloaded on the way.
+pub fn outcome(site: Building, survey: Survey, trial: Trial) -> Text {
+  var at_exits = List<(Str, People)>(), no_route = List<(Str, People)>()
+  for at, door in site.doors {
+    if door.to == site.outside() { at_exits.push((door.name, trial.flow.through[at])) }
+  }
+
+  for space, people in trial.flow.remaining {
+    if people > 0 { no_route.push((site.name_of(space), people)) }
+  }
+
+  var text = "\nWith every exit open: {pass_or_fail(trial.passes())}\n"
+  text.add("  At exits: {head_count(at_exits)}\n")
+  text.add("  No route: {head_count(no_route)}\n")
+
+  for overload in trial.overloads {
+    door = site.doors[overload.door]
+    people = trial.flow.through[overload.door]
+    difference = trials.difference(survey.doors_pass[overload.door], :overloaded)
+    remark = difference.map(found => " ({found.name})") else ""
+    text.add("  Overloaded: {door.name} carries {people}, capacity {site.capacity(door)}{remark}\n")
+    text.add("    Fed by: {overload.fed_by.map(room => site.name_of(room)).join(", ")}\n")
+  }
+
+  text
+}
+
+// As in "12 (Front: 7, Back: 5)".
+fn head_count(places: [(Str, People)]) -> Text {
+  if places.is_empty() { return "0" }
+  parts = places.map(((name, people)) => "{name}: {people}")
+  "{places.sum(((_, people)) => people)} ({parts.join(", ")})"
 }
