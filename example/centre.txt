@@ -21,3 +21,20 @@ With every exit open: FAIL
   No route: 0
   Overloaded: Main exit carries 237, capacity 220 (overlooked)
     Fed by: Hall, Class 1, Class 2, Office
+
+With Stage exit unavailable: FAIL
+  At exits: 327 (Main exit: 327)
+  No route: 0
+  Overloaded: Main exit carries 327, capacity 220 (overlooked)
+    Fed by: Hall, Class 1, Class 2, Office
+
+With Main exit unavailable: FAIL
+  At exits: 240 (Stage exit: 240)
+  No route: 87 (Class 1: 45, Class 2: 38, Office: 4)
+  Overloaded: Stage exit carries 240, capacity 180
+    Fed by: Hall
+
+Doors that the older check overlooked
+  Main exit: with every exit open; with Stage exit unavailable
+
+Result: FAIL with every exit open; with Stage exit unavailable; with Main exit unavailable

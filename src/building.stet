@@ -110,6 +110,16 @@ fn walking_order(spaces: [Space], doors: [Door]) -> List<u32> {
 // The `to` of a final exit.
 pub fn Building.outside(self) -> Size { @spaces.size }
 
+// Returns the positions of the doors that lead outside.
+pub fn Building.exits(self) -> List<Size> {
+  var exits = List<Size>()
+  for at, door in @doors {
+    if door.to == @outside() { exits.push(at) }
+  }
+
+  exits
+}
+
 pub fn Building.name_of(self, space: Size) -> Str {
   if space == @outside() { inputs.outside } else { @spaces[space].name }
 }

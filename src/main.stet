@@ -10,7 +10,7 @@ import ./building { Building }
 import ./inputs { Code, Plan }
 import ./older { Survey }
 import ./report
-import ./trials { Trial }
+import ./trials { Findings, Trial }
 
 // Checks each door of a building against everyone who passes through it on the way out.
 data Options {
@@ -56,7 +56,17 @@ fn inspect(site: Building, survey: Survey) -> Bool {
   print(report.room_loads(site, survey.loads))
   print(report.verdicts(site, survey, all_open))
   print(report.outcome(site, survey, all_open))
-  all_open.passes()
+
+  var findings = Findings.new(site)
+  findings.add(all_open, survey)
+  for exit in site.exits() {
+    trial = Trial.run(site, survey.loads, closed: exit)
+    print(report.outcome(site, survey, trial))
+    findings.add(trial, survey)
+  }
+
+  print(report.summary(site, findings))
+  findings.failed.is_empty()
 }
 
 fn print(section: Str) {

@@ -46,3 +46,23 @@ test "a circular route is refused" with scenarios {
     expect run_command("code plan") == refused("plan: circular route: Lobby -> Hall -> Lobby")
   })
 }
+
+test "a building passes only if it can do without any one exit" with scenarios {
+  room = `"rooms": [{"name": "A", "use": "office", "area": 1000}]`
+  front = `{"name": "Front", "from": "A", "to": "outside", "width": 500}`
+  back = `{"name": "Back", "from": "A", "to": "outside", "width": 500}`
+  with_example(() => {
+    write_file("plan", "\{{room}, \"doors\": [{front}, {back}]}")
+    two_exits = run_command("code plan")
+    expect two_exits.exit_code == 0
+    expect two_exits.stdout.ends_with("overlooked\n  None\n\nResult: pass\n")
+
+    write_file("plan", "\{{room}, \"doors\": [{front}]}")
+    one_exit = run_command("code plan")
+    expect one_exit.exit_code == 1
+    expect one_exit.stdout.contains(
+      "With Front unavailable: FAIL\n  At exits: 0\n  No route: 100 (A: 100)\n"
+    )
+    expect one_exit.stdout.ends_with("\nResult: FAIL with Front unavailable\n")
+  })
+}

@@ -3,7 +3,7 @@ import unicode
 import ./building { Building }
 import ./inputs { Measure }
 import ./older { People, Survey }
-import ./trials { Trial, Verdict }
+import ./trials { Findings, Trial, Verdict }
 
 fn plain(measure: Measure) -> Text { measure.text().without_trailing_zeros() }
 
@@ -56,15 +56,17 @@ pub fn verdicts(site: Building, survey: Survey, trial: Trial) -> Text {
 // Says where everyone ends up, and which doors are overloaded on the way.
 pub fn outcome(site: Building, survey: Survey, trial: Trial) -> Text {
   var at_exits = List<(Str, People)>(), no_route = List<(Str, People)>()
-  for at, door in site.doors {
-    if door.to == site.outside() { at_exits.push((door.name, trial.flow.through[at])) }
+  for exit in site.exits() {
+    if trial.closed != exit {
+      at_exits.push((site.doors[exit].name, trial.flow.through[exit]))
+    }
   }
 
   for space, people in trial.flow.remaining {
     if people > 0 { no_route.push((site.name_of(space), people)) }
   }
 
-  var text = "\nWith every exit open: {pass_or_fail(trial.passes())}\n"
+  var text = "\nWith {condition(site, trial.closed)}: {pass_or_fail(trial.passes())}\n"
   text.add("  At exits: {head_count(at_exits)}\n")
   text.add("  No route: {head_count(no_route)}\n")
 
@@ -80,9 +82,34 @@ pub fn outcome(site: Building, survey: Survey, trial: Trial) -> Text {
   text
 }
 
+fn condition(site: Building, closed: Size?) -> Text {
+  if closed is some(exit) { "{site.doors[exit].name} unavailable" } else { "every exit open" }
+}
+
 // As in "12 (Front: 7, Back: 5)".
 fn head_count(places: [(Str, People)]) -> Text {
   if places.is_empty() { return "0" }
   parts = places.map(((name, people)) => "{name}: {people}")
   "{places.sum(((_, people)) => people)} ({parts.join(", ")})"
+}
+
+pub fn summary(site: Building, findings: Findings) -> Text {
+  var text = "\nDoors that the older check overlooked\n"
+  if findings.overlooked_in.all(closures => closures.is_empty()) { text.add("  None\n") }
+  for door, closures in findings.overlooked_in {
+    if closures.is_empty() { continue }
+    text.add("  {site.doors[door].name}: {conditions(site, closures)}\n")
+  }
+
+  result = if findings.failed.is_empty() {
+    "pass"
+  } else {
+    "FAIL {conditions(site, findings.failed)}"
+  }
+
+  text + "\nResult: {result}\n"
+}
+
+fn conditions(site: Building, closures: [Size?]) -> Text {
+  closures.map(closed => "with {condition(site, closed)}").join("; ")
 }

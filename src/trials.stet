@@ -1,14 +1,24 @@
 // One run of the new check, and how its verdicts compare with the older ones.
 import ./building { Building }
 import ./evacuation { Evacuation }
-import ./older { People }
+import ./older { People, Survey }
 import ./overloads { Overload }
 
-pub data Trial { flow: Evacuation, overloads: List<Overload> }
+pub data Trial {
+  closed: Size?,  // the exit that's unavailable, if any
+  flow: Evacuation,
+  overloads: List<Overload>,
+}
 
-pub fn Trial.run(site: Building, loads: [People]) -> Trial {
-  flow = evacuation.evacuate(site, loads, List.filled(site.doors.size, true))
-  Trial { overloads: overloads.find(site, loads, flow), flow }
+pub fn Trial.run(site: Building, loads: [People], closed: Size? = none) -> Trial {
+  claim result.closed == closed and evacuation.accounts_for(result.flow, site, loads)
+
+  // **Nobody leaves by an unavailable exit.**
+  claim every door, people in result.flow.through { closed != door or people == 0 }
+
+  is_open = List.filled_by(site.doors.size, door => closed != door)
+  flow = evacuation.evacuate(site, loads, is_open)
+  Trial { closed, overloads: overloads.find(site, loads, flow), flow }
 }
 
 pub fn Trial.passes(self) -> Bool {
@@ -33,4 +43,24 @@ pub table difference(older_passes: Bool, verdict: Verdict) -> Difference? {
   true  | :overloaded  => :overlooked
   false | :wide_enough => :cleared
   _     | _            => none
+}
+
+// What the trials have found so far. The trials themselves aren't kept, since their lists of rooms
+// can be far larger than the plan.
+pub data Findings {
+  failed: List<Size?>,               // the `closed` of each trial that failed
+  overlooked_in: List<List<Size?>>,  // the same, for each door that was overlooked
+}
+
+pub fn Findings.new(site: Building) -> Findings {
+  Findings { failed: [], overlooked_in: List.filled(site.doors.size, List<Size?>()) }
+}
+
+pub fn Findings.add(edit self, trial: Trial, survey: Survey) {
+  if not trial.passes() { @failed.push(trial.closed) }
+  for door, verdict in trial.verdicts() {
+    if difference(survey.doors_pass[door], verdict) == :overlooked {
+      @overlooked_in[door].push(trial.closed)
+    }
+  }
 }

@@ -17,3 +17,16 @@ test "a trial fails if a door is overloaded or anyone has no route" {
   expect Trial.run(site, [5, 0]).passes()
   expect not Trial.run(site, [6, 0]).passes() and not Trial.run(site, [5, 1]).passes()
 }
+
+test "a door can be overlooked only when an exit is unavailable" {
+  site = sketch.build(
+    [("A", 10), ("Hall", 0)],
+    [("A", "Hall", 10), ("A", "outside", 10), ("Hall", "outside", 9)],
+  )
+  survey = older.survey(site)
+  var findings = Findings.new(site)
+  findings.add(Trial.run(site, survey.loads), survey)
+  for exit in site.exits() { findings.add(Trial.run(site, survey.loads, exit), survey) }
+
+  expect findings == Findings { failed: [1], overlooked_in: [[], [], [1]] }
+}
