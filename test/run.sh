@@ -1,0 +1,47 @@
+#!/bin/sh
+# Runs the built program, $PROGRAM, on real files. It starts in an empty folder.
+set -eu
+example=$(dirname "$0")/../example
+
+# Runs the program, saves what it prints in the files out and err, and checks its exit code.
+expect_exit() {
+  expected=$1
+  shift
+  code=0
+  "$PROGRAM" "$@" > out 2> err || code=$?
+  [ "$code" = "$expected" ] || { echo "$*: expected exit code $expected, got $code: $(cat err)"; exit 1; }
+}
+
+expect_text() {
+  grep -qF -- "$2" "$1" || { echo "expected '$2' in $1, which ends: $(tail "$1")"; exit 1; }
+}
+
+expect_exit 1 "$example/code.json" "$example/centre.json"
+diff "$example/centre.txt" out
+
+expect_exit 0 --help
+expect_text out usage
+
+# Decimals reach Python exactly. In floats, this room would hold 4 and overload its door.
+echo '{"area_per_person": {"seats": 0.7}, "width_per_person": 0.2}' > code
+echo '{"rooms": [{"name": "A", "use": "seats", "area": 2.1}],
+       "doors": [{"name": "Front", "from": "A", "to": "outside", "width": 0.6}]}' > plan
+expect_exit 1 code plan
+expect_text out 'With every exit open: pass'
+expect_text out 'At exits: 3 (Front: 3)'
+
+# The largest measure and the smallest factor give the most people that can be counted.
+most=9223372036854.775807
+echo '{"area_per_person": {"any": 0.000001}, "width_per_person": 0.000001}' > code
+cat > plan <<END
+{"rooms": [{"name": "A", "use": "any", "area": $most}],
+ "doors": [{"name": "Front", "from": "A", "to": "outside", "width": $most},
+           {"name": "Back", "from": "A", "to": "outside", "width": $most}]}
+END
+expect_exit 0 code plan
+expect_text out 'At exits: 9223372036854775807 (Front: 4611686018427387904, Back: 4611686018427387903)'
+
+# One more is refused.
+sed 's/"rooms": \[/&{"name": "B", "use": "any", "area": 0.000001}, /' plan > crowded
+expect_exit 2 code crowded
+expect_text err 'more people than can be counted'
