@@ -3,6 +3,7 @@ import ./building { Building }
 import ./evacuation { Evacuation }
 import ./older { People, Survey }
 import ./overloads { Overload }
+import ./routes
 
 pub data Trial {
   closed: Size?,  // the exit that's unavailable, if any
@@ -16,9 +17,25 @@ pub fn Trial.run(site: Building, loads: [People], closed: Size? = none) -> Trial
   // **Nobody leaves by an unavailable exit.**
   claim every door, people in result.flow.through { closed != door or people == 0 }
 
-  is_open = List.filled_by(site.doors.size, door => closed != door)
-  flow = evacuation.evacuate(site, loads, is_open)
+  // **Nobody is said to have no route while they have one** by the other doors.
+  claim every space, load in loads {
+    result.flow.remaining[space]
+      == if routes.leads_to(site, open_doors(site, closed), space, site.spaces.size) {
+        0
+      } else {
+        load
+      }
+  }
+
+  flow = evacuation.evacuate(site, loads, open_doors(site, closed))
   Trial { closed, overloads: overloads.find(site, loads, flow), flow }
+}
+
+fn open_doors(site: Building, closed: Size?) -> List<Bool> {
+  claim result.size == site.doors.size
+  claim every door, is_open in result { is_open == (closed != door) }
+
+  List.filled_by(site.doors.size, door => closed != door)
 }
 
 pub fn Trial.passes(self) -> Bool {
