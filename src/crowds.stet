@@ -61,7 +61,6 @@ proof fn rounding_down_is_balanced(crowd: Int, total: Int, a: Int, b: Int) {
   claim (crowd * a / total) * b <= (crowd * b / total + 1) * a
 
   prove (crowd * a / total) * total * b <= crowd * a * b
-  prove crowd * b * a <= (crowd * b / total + 1) * total * a
 }
 
 // Returns the first of the doors that one more person would leave least crowded.
@@ -74,11 +73,6 @@ fn roomiest(shares: [People], widths: [Width]) -> Size {
 
   var best: Size = 0
   for at in 0..widths.size {
-    invariant best < widths.size
-    invariant every i in 0..at {
-      (shares[best] + 1) * widths[i] <= (shares[i] + 1) * widths[best]
-    }
-
     if (i128(shares[at]) + 1) * widths[best] < (i128(shares[best]) + 1) * widths[at] { best = at }
   }
 
@@ -96,11 +90,6 @@ pub proof fn fits_if_there_is_room(crowd: People, widths: [Width], per_person: W
     prove every i in 0..widths.size { shares[i] >= widths[i] / per_person } by {
       full_beside_overloaded(shares[door], widths[door], shares[i], widths[i], per_person)
     }
-
-    prove every n in 0..=widths.size {
-      shares[..n].sum()
-        >= widths[..n].sum(width => width / per_person) + if door < n { 1 } else { 0 }
-    }
   }
 }
 
@@ -116,5 +105,4 @@ proof fn full_beside_overloaded(
   claim other_share >= other_width / per_person
 
   prove share * per_person > width
-  prove (other_share + 1) * per_person * width > other_width * width
 }

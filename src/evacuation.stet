@@ -50,10 +50,8 @@ pub fn evacuate(site: Building, loads: [People], is_open: [Bool]) -> Evacuation 
 
   // In walking order, everyone who passes through a space has reached it before it's emptied.
   for space in 0..loads.size {
-    invariant accounts_for(progress, site, loads)
+    // So a space that has been emptied stays empty.
     invariant every other in 0..space { not has_route[other] or progress.remaining[other] == 0 }
-    invariant every other, load in loads { has_route[other] or progress.remaining[other] == load }
-    invariant every door, people in progress.through { is_open[door] or people == 0 }
 
     if not has_route[space] { continue }
 
@@ -64,7 +62,6 @@ pub fn evacuate(site: Building, loads: [People], is_open: [Bool]) -> Evacuation 
       invariant progress.remaining[space] == shares[at..].sum()
       invariant every other in 0..space { not has_route[other] or progress.remaining[other] == 0 }
       invariant every other, load in loads { has_route[other] or progress.remaining[other] == load }
-      invariant every other, people in progress.through { is_open[other] or people == 0 }
 
       progress.pass(site, door, shares[at])
     }

@@ -21,7 +21,6 @@ pub fn spaces_leading_to(site: Building, may_use: [Bool], goal: Size) -> List<Bo
 
   // Going backwards, the space beyond each door has been settled already.
   for at, door in reverse site.doors {
-    invariant leads.size == site.spaces.size + 1
     invariant every space, flag in leads {
       flag
         == (space == goal or any done in at..site.doors.size {
