@@ -22,3 +22,20 @@ The spec is silent on these. Each says what the program does until the owner dec
 4. Circular routes are refused.
 5. Every overloaded door is reported, and always names the rooms feeding it.
 6. The room loads and the older verdicts are the older Python module's, unchanged.
+
+## Other rules
+- After each door gets its share rounded down, the people left over go one at a time to the door that
+  would then be least crowded for its width. In a tie, that's the one that's first in the plan.
+- Crowds mix where they meet. So if a room's people reach a corridor, that room is named as feeding
+  every door in use beyond it, even if it has fewer people than there are doors.
+- Only final exits are made unavailable, one at a time. So a building whose people have one exit
+  always fails.
+- The older verdict on a door is the same whichever exit is unavailable. It always passes a
+  corridor's doors, since a corridor has no load of its own.
+- A room with no route is reported, and the plan isn't refused for it. A plan with no rooms passes.
+- Rooms and doors are listed in the plan's order, except that a space comes after those that lead
+  into it, and doors are grouped by the space that they leave.
+- Names have to match exactly, and are one line that isn't blank. No two doors may share a name, nor
+  may two rooms or corridors, and neither a room nor a corridor may be named `outside`.
+- Areas, widths and factors are above 0, with at most six decimal places. One with more is refused
+  and never rounded. So is a file with an unknown or repeated field, or a use that has no factor.

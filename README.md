@@ -1,3 +1,85 @@
 # Room occupancy and exits
-Checks a building's doors against everyone who passes through them on the way out. SPEC.md has the
-brief, and NOTES.md the rules.
+Checks each door of a building against everyone who passes through it on the way out, and lists the
+doors that a room-by-room check overlooks.
+
+The older check is a Python module, older/occupancy.py. It works out each room's load, and checks
+each door alone against the room that it leaves. This command calls it and keeps its loads. It then
+carries those people along your routes, through corridors and shared lobbies, and compares the two
+verdicts on each door. It does that with every exit open, and again with each exit unavailable.
+
+## Running it
+Building needs Python 3.11 or later and a C compiler. Keep main.foreign beside the program.
+
+    stet build
+    tmp/main example/code.json example/centre.json
+
+The whole report is in [example/centre.txt](example/centre.txt). Here's a part:
+
+    With every exit open: FAIL
+      At exits: 327 (Stage exit: 90, Main exit: 237)
+      No route: 0
+      Overloaded: Main exit carries 237, capacity 220 (overlooked)
+        Fed by: Hall, Class 1, Class 2, Office
+
+A door is *overlooked* if the older check passes it and the new one doesn't, and *cleared* if it's
+the other way round. It's *unused* if nobody takes it.
+
+The exit code is 0 if the building passes. It's 1 if a door is overloaded or anyone has no route,
+even if that's only with an exit unavailable. It's 2 if the check couldn't be made, and standard
+error says why.
+
+## The two files
+The first has the factors from your code. Any units will do if the plan uses the same ones. These
+are square metres and millimetres, and come from no real code.
+
+```json
+{ "area_per_person": { "office": 10, "classroom": 2 }, "width_per_person": 5 }
+```
+
+A room's load is its area divided by the factor for its use, rounded up. A door's capacity is its
+width divided by the width per person, rounded down. No other rule of your code is checked, such as
+a least width or a longest distance.
+
+The second is the plan.
+
+```json
+{
+  "rooms": [{ "name": "Class 1", "use": "classroom", "area": 90 }],
+  "corridors": ["Hallway"],
+  "doors": [
+    { "name": "Class door", "from": "Class 1", "to": "Hallway", "width": 850 },
+    { "name": "Front", "from": "Hallway", "to": "outside", "width": 900 },
+    { "name": "Back", "from": "Hallway", "to": "outside", "width": 900 }
+  ]
+}
+```
+
+- The doors are the routes. People go through each in one direction, and a door to `outside` is a
+  final exit. Circular routes are refused, so write a corridor that can be left at either end as one
+  space with two doors.
+- Nobody starts in a corridor. Write a lobby that has its own occupants as a room, since routes may
+  pass through rooms too.
+- A crowd divides by width between the doors that still lead to an open exit.
+
+NOTES.md has the finer rules, and the questions that the spec leaves open.
+
+## What's proved
+For any building and any loads, with every exit open or with one unavailable:
+- The people at the final exits and the people with no route add up to the rooms' loads. Whoever
+  starts in a space or enters it either leaves by one of its doors or is counted as having no route.
+- The people with no route are exactly those whose own room has none, and nobody leaves by the
+  unavailable exit.
+- When a crowd is split between doors, the shares add up to the crowd. If those doors together have
+  room for it, rounding overloads none of them.
+- The search for overloaded doors finds exactly those that are too narrow for their count. It gives
+  each at least one room, and the rooms are exactly the occupied ones from which doors in use lead
+  there.
+
+**Checked on every run:** that no route is circular, and that Python gave one answer for each room
+and door, with no negative load and a total that can be counted.
+
+**Only tested:** the Python module and its loads, reading the files and matching up their names,
+that a crowd is offered every usable door at its own width, that each exit is tried, comparing the
+verdicts, the printed report and the exit code. One test compares the command with a slow model in
+which people walk out one at a time. A script runs a tower of 10,000 rooms and 20 exits, which takes
+about two seconds.
