@@ -34,7 +34,10 @@ The spec is silent on these. Each says what the program does until the owner dec
   corridor's doors, since a corridor has no load of its own.
 - A room with no route is reported, and the plan isn't refused for it. A plan with no rooms passes.
 - Rooms and doors are listed in the plan's order, except that a space comes after those that lead
-  into it, and doors are grouped by the space that they leave.
+  into it, and doors are grouped by the space that they leave. So the next space is always the first
+  in the plan that has nothing unlisted leading into it, and the groups of doors follow the spaces.
+- For that order, a corridor takes the place of the first room in the plan that it leads to, by any
+  route, or else comes after the rooms. Corridors that tie are in the plan's order.
 - Names have to match exactly, and are one line that isn't blank. No two doors may share a name, nor
   may two rooms or corridors, and neither a room nor a corridor may be named `outside`.
 - Areas, widths and factors are above 0, with at most six decimal places. One with more is refused

@@ -2,6 +2,7 @@
 // them.
 import graph
 import ./inputs { Code, Measure, Plan }
+import ./listing
 
 pub data Room { use: Text, area: Measure, area_per_person: Measure }
 pub data Space { name: Text, room: Room? }  // A space that isn't a room is a corridor.
@@ -41,8 +42,9 @@ pub fn Refusal.message(self) -> Text {
 
 pub fn Building.new(plan: Plan, code: Code) -> Building {
   declared = declared_spaces(plan, code)
-  order = walking_order(declared, resolve_doors(plan, declared))
-  spaces = order.map(at => declared[at])
+  turns = listing.turns(route_graph(declared, resolve_doors(plan, declared)), plan.rooms.size)
+  spaces =
+    List.filled_by(declared.size, at => at).sorted_by(at => turns[at]).map(at => declared[at])
   doors = resolve_doors(plan, spaces).sorted_by(door => door.from)
   Building { spaces, doors, width_per_person: code.width_per_person }
 }
@@ -94,17 +96,19 @@ fn resolve_doors(plan: Plan, spaces: [Space]) -> List<Door> {
   doors
 }
 
-// Returns the positions of the spaces, each after all of those that lead into it.
-fn walking_order(spaces: [Space], doors: [Door]) -> List<u32> {
+// Returns which spaces lead into which, unless a route is circular.
+fn route_graph(spaces: [Space], doors: [Door]) -> graph.Graph {
   var entered_from = List.filled(spaces.size, List<Int>())
   for door in doors {
     if door.to < spaces.size { entered_from[door.to].push(door.from) }
   }
 
-  graph.Graph.of_lists(entered_from).reverse_toposort() catch cycle {
-    // The graph's edges point against the flow of people.
+  against_the_flow = graph.Graph.of_lists(entered_from)
+  _ = against_the_flow.reverse_toposort() catch cycle {
     fail Refusal.circular_route(cycle.nodes.reversed().map(at => spaces[at].name))
   }
+
+  against_the_flow.reversed()
 }
 
 // The `to` of a final exit.
