@@ -19,9 +19,10 @@ fn place_name(place: Int) -> Text {
   if place == outside { "outside" } else { "S{place}" }
 }
 
-fn draw(loads: [Load], doors: [Door]) -> Plan {
+// `written` has the spaces in the plan's order.
+fn draw(written: [Int], loads: [Load], doors: [Door]) -> Plan {
   var plan = Plan { rooms: [], doors: [] }
-  for space in [3, 0, 4, 2, 1] {  // A plan needn't be written in walking order.
+  for space in written {
     name = place_name(space)
     if loads[space] == 0 {
       plan.corridors.push(name)
@@ -50,6 +51,32 @@ fn can_walk(doors: [Door], start: Int, goal: Int) -> Bool {
   reached.has(goal)
 }
 
+// The order of the spaces in the report, as NOTES.md gives it.
+fn listed_spaces(written: [Int], loads: [Load], doors: [Door]) -> List<Int> {
+  rooms = written.filter(space => loads[space] > 0)
+  var unlisted = written.sorted_by(space => {
+    rooms.find_where(room => if loads[space] > 0 {
+      room == space
+    } else {
+      can_walk(doors, space, room)
+    }) else rooms.size
+  })
+
+  var listed = List<Int>()
+  while unlisted.find_where(space => doors.all(door => door.to != space or listed.has(door.from)))
+      is some(next) {
+    listed.push(unlisted.remove(next))
+  }
+
+  listed
+}
+
+fn listed_doors(listed: [Int], doors: [Door]) -> List<Int> {
+  listed.flat_map(
+    space => List.filled_by(doors.size, at => at).filter(at => doors[at].from == space)
+  )
+}
+
 // Returns the door that the next person out of `space` takes.
 fn next_door(doors: [Door], closed: Int?, counts: [Int], space: Int) -> Int? {
   var open = copy doors, choices = List<Int>()
@@ -61,10 +88,10 @@ fn next_door(doors: [Door], closed: Int?, counts: [Int], space: Int) -> Int? {
   choices.min_by(at => F64(counts[at] + 1) / F64(doors[at].width))
 }
 
-fn expected_outcome(loads: [Load], doors: [Door], closed: Int?) -> Text {
+fn expected_outcome(listed: [Int], loads: [Load], doors: [Door], closed: Int?) -> Text {
   var counts = List.filled(doors.size, 0), escaped = 0, stuck = Map<Text, Int>()
-  for room, load in loads {
-    for _ in 0..load {
+  for room in listed {
+    for _ in 0..loads[room] {
       var place = room
       while next_door(doors, closed, counts, place) is some(door) {
         counts[door] += 1
@@ -76,15 +103,17 @@ fn expected_outcome(loads: [Load], doors: [Door], closed: Int?) -> Text {
   }
 
   var used = List<Door>(), exits = List<Text>(), overloads = ""
-  for at, door in doors {
+  for at in listed_doors(listed, doors) {
+    door = doors[at]
     if counts[at] > 0 { used.push(door) }
     if door.to == outside and closed != at { exits.push("D{at}: {counts[at]}") }
   }
 
-  for at, door in doors {
+  for at in listed_doors(listed, doors) {
+    door = doors[at]
     if counts[at] <= door.width { continue }
     remark = if loads[door.from] <= door.width { " (overlooked)" } else { "" }
-    rooms = [0, 1, 2, 3, 4].filter(room => loads[room] > 0 and can_walk(used, room, door.from))
+    rooms = listed.filter(room => loads[room] > 0 and can_walk(used, room, door.from))
     overloads.add("  Overloaded: D{at} carries {counts[at]}, capacity {door.width}{remark}\n")
     overloads.add("    Fed by: {rooms.map(room => place_name(room)).join(", ")}\n")
   }
@@ -93,39 +122,40 @@ fn expected_outcome(loads: [Load], doors: [Door], closed: Int?) -> Text {
   verdict = if overloads.is_empty() and stuck.is_empty() { "pass" } else { "FAIL" }
   no_route = stuck.map((name, people) => "{name}: {people}")
   "With {condition}: {verdict}\n"
-    + "  At exits: {escaped} ({exits.join(", ")})\n"
-    + "  No route: {loads.sum() - escaped} ({no_route.join(", ")})\n"
+    + "  At exits: {escaped}{in_brackets(exits)}\n"
+    + "  No route: {loads.sum() - escaped}{in_brackets(no_route)}\n"
     + overloads
 }
 
-// The model lists doors and rooms in another order, so this sorts the lines and the items in each.
-fn unordered(outcome: Str) -> List<List<Text>> {
-  flat = outcome.replace("\n    Fed by: ", ",").replace("(", ",").replace(")", "")
-  flat.lines()
-    .map(line => line.split(',').map(item => "{item.trim()}").filter(item => item != "").sorted())
-    .sorted()
+fn in_brackets(items: [Text]) -> Text {
+  if items.is_empty() { "" } else { " ({items.join(", ")})" }
 }
 
-test "the report agrees with people who walk out one at a time" (loads: [Load; 5], drawn: Doors)
-    with scenarios {
+test "the report agrees with people who walk out one at a time" (
+  ranks: [Place; 5],
+  loads: [Load; 5],
+  drawn: Doors,
+) with scenarios {
   // Doors are turned toward the higher number. Circular routes have their own test.
   doors = drawn.filter(door => door.from != door.to).map(door => {
     Door { ..door, from: min(door.from, door.to), to: max(door.from, door.to) }
   })
 
-  var expected: List<Text> = [expected_outcome(loads, doors, none)]
-  for at, door in doors {
-    if door.to == outside { expected.push(expected_outcome(loads, doors, at)) }
+  // A plan needn't be written in walking order.
+  written = [3, 0, 4, 2, 1].sorted_by(space => ranks[space])
+  listed = listed_spaces(written, loads, doors)
+  var expected: List<Text> = [expected_outcome(listed, loads, doors, none)]
+  for at in listed_doors(listed, doors) {
+    if doors[at].to == outside { expected.push(expected_outcome(listed, loads, doors, at)) }
   }
 
   scenarios.run(main.main, autostart: false, () => {
     write_file("code", json.encode(sketch.unit_code()))
-    write_file("plan", json.encode(draw(loads, doors)))
+    write_file("plan", json.encode(draw(written, loads, doors)))
     ran = run_command("code plan")
     sections = ran.stdout.split_text("\n\n")
     outcomes = sections.filter(section => section.starts_with("With "))
-    expect outcomes.map(text => unordered(text)).sorted()
-      == expected.map(text => unordered(text)).sorted()
+    expect outcomes.map(text => "{text}\n") == expected
     expect ran.exit_code == if expected.any(text => text.contains("FAIL")) { 1 } else { 0 }
 
     overlooked = sections[sections.size - 2]
@@ -138,7 +168,7 @@ test "the report agrees with people who walk out one at a time" (loads: [Load; 5
 
 test "a plan is refused exactly when a door leads back to itself" (drawn: Doors) {
   doors = drawn.filter(door => door.from != outside)
-  plan = draw([1, 0, 1, 0, 1], doors)
+  plan = draw([3, 0, 4, 2, 1], [1, 0, 1, 0, 1], doors)
   if doors.any(door => can_walk(doors, door.to, door.from)) {
     expect Building.new(plan, sketch.unit_code()) fails :circular_route(_)
   } else {
