@@ -1,40 +1,77 @@
 // Compares the command with a slow model, in which people walk out of the plan one at a time.
 import json
-import server/scenarios { run_command, write_file }
+import unicode
+import server/scenarios { CommandResult, run_command, write_file }
 import ./building { Building }
-import ./inputs { Plan }
+import ./inputs { Code, Measure, Plan }
 import ./main
-import ./sketch
 
 // Spaces are named by their numbers, and the highest number is the outside.
 const outside = 5
 
+// Areas, widths and factors are in tenths.
+type Area = Int where 0 <= it <= 40
+type Width = Int where 1 <= it <= 60
+type Factor = Int where 1 <= it <= 12
+
 type Place = Int where 0 <= it <= outside
-type Load = Int where 0 <= it <= 12
-type Width = Int where 1 <= it <= 12
+type Use = office | shop
+data Space { area: Area, use: Use, rank: Place }  // It's a corridor if it has no area.
 data Door { from: Place, to: Place, width: Width }
 type Doors = List<Door> where it.size <= 12
+
+data Model {
+  spaces: [Space; 5],
+  doors: Doors,
+  area_per_person: [Factor; 2],  // for each use
+  width_per_person: Factor,
+}
 
 fn place_name(place: Int) -> Text {
   if place == outside { "outside" } else { "S{place}" }
 }
 
-// `written` has the spaces in the plan's order.
-fn draw(written: [Int], loads: [Load], doors: [Door]) -> Plan {
+fn measure(tenths: Int) -> Measure { Measure.units(tenths * 100_000) }
+
+fn decimal(tenths: Int) -> Text {
+  if tenths % 10 == 0 { "{tenths / 10}" } else { "{tenths / 10}.{tenths % 10}" }
+}
+
+fn Model.is_room(self, space: Int) -> Bool { @spaces[space].area > 0 }
+
+fn Model.load(self, space: Int) -> Int {
+  @spaces[space].area.ceil_div(@area_per_person[Int(@spaces[space].use)])
+}
+
+fn Model.capacity(self, door: Int) -> Int { @doors[door].width / @width_per_person }
+fn Model.older_passes(self, door: Int) -> Bool { @load(@doors[door].from) <= @capacity(door) }
+
+// The spaces in the plan's order, which needn't be walking order.
+fn Model.written(self) -> List<Int> { [3, 0, 4, 2, 1].sorted_by(space => @spaces[space].rank) }
+
+fn Model.code(self) -> Code {
+  Code {
+    area_per_person: Map.of(Use.all, use => ("{use.name}", measure(@area_per_person[Int(use)]))),
+    width_per_person: measure(@width_per_person),
+  }
+}
+
+fn Model.plan(self) -> Plan {
   var plan = Plan { rooms: [], doors: [] }
-  for space in written {
-    name = place_name(space)
-    if loads[space] == 0 {
-      plan.corridors.push(name)
+  for at in @written() {
+    name = place_name(at)
+    space = @spaces[at]
+    if @is_room(at) {
+      plan.rooms.push(inputs.Room { name, use: space.use.name, area: measure(space.area) })
     } else {
-      plan.rooms.push(inputs.Room { name, use: "any", area: sketch.measure(loads[space]) })
+      plan.corridors.push(name)
     }
   }
 
-  for at, door in doors {
+  for at, door in @doors {
     from = place_name(door.from)
     to = place_name(door.to)
-    plan.doors.push(inputs.Door { name: "D{at}", from, to, width: sketch.measure(door.width) })
+    plan.doors.push(inputs.Door { name: "D{at}", from, to, width: measure(door.width) })
   }
 
   plan
@@ -52,18 +89,18 @@ fn can_walk(doors: [Door], start: Int, goal: Int) -> Bool {
 }
 
 // The order of the spaces in the report, as NOTES.md gives it.
-fn listed_spaces(written: [Int], loads: [Load], doors: [Door]) -> List<Int> {
-  rooms = written.filter(space => loads[space] > 0)
-  var unlisted = written.sorted_by(space => {
-    rooms.find_where(room => if loads[space] > 0 {
+fn Model.listed_spaces(self) -> List<Int> {
+  rooms = @written().filter(space => @is_room(space))
+  var unlisted = @written().sorted_by(space => {
+    rooms.find_where(room => if @is_room(space) {
       room == space
     } else {
-      can_walk(doors, space, room)
+      can_walk(@doors, space, room)
     }) else rooms.size
   })
 
   var listed = List<Int>()
-  while unlisted.find_where(space => doors.all(door => door.to != space or listed.has(door.from)))
+  while unlisted.find_where(space => @doors.all(door => door.to != space or listed.has(door.from)))
       is some(next) {
     listed.push(unlisted.remove(next))
   }
@@ -71,10 +108,11 @@ fn listed_spaces(written: [Int], loads: [Load], doors: [Door]) -> List<Int> {
   listed
 }
 
-fn listed_doors(listed: [Int], doors: [Door]) -> List<Int> {
-  listed.flat_map(
-    space => List.filled_by(doors.size, at => at).filter(at => doors[at].from == space)
-  )
+fn Model.listed_rooms(self) -> List<Int> { @listed_spaces().filter(space => @is_room(space)) }
+
+fn Model.listed_doors(self) -> List<Int> {
+  @listed_spaces()
+    .flat_map(space => List.filled_by(@doors.size, at => at).filter(at => @doors[at].from == space))
 }
 
 // Returns the door that the next person out of `space` takes.
@@ -88,90 +126,156 @@ fn next_door(doors: [Door], closed: Int?, counts: [Int], space: Int) -> Int? {
   choices.min_by(at => F64(counts[at] + 1) / F64(doors[at].width))
 }
 
-fn expected_outcome(listed: [Int], loads: [Load], doors: [Door], closed: Int?) -> Text {
-  var counts = List.filled(doors.size, 0), escaped = 0, stuck = Map<Text, Int>()
-  for room in listed {
-    for _ in 0..loads[room] {
+data Walk {
+  closed: Int?,
+  counts: List<Int>,  // for each door
+  escaped: Int = 0,
+  stuck: Map<Text, Int> = Map(),
+  overloaded: List<Int> = [],
+}
+
+fn Model.walk(self, closed: Int?) -> Walk {
+  var walk = Walk { closed, counts: List.filled(@doors.size, 0) }
+  for room in @listed_rooms() {
+    for _ in 0..@load(room) {
       var place = room
-      while next_door(doors, closed, counts, place) is some(door) {
-        counts[door] += 1
-        place = doors[door].to
+      while next_door(@doors, closed, walk.counts, place) is some(door) {
+        walk.counts[door] += 1
+        place = @doors[door].to
       }
 
-      if place == outside { escaped += 1 } else { stuck.increment(place_name(room)) }
+      if place == outside { walk.escaped += 1 } else { walk.stuck.increment(place_name(room)) }
     }
   }
 
-  var used = List<Door>(), exits = List<Text>(), overloads = ""
-  for at in listed_doors(listed, doors) {
-    door = doors[at]
-    if counts[at] > 0 { used.push(door) }
-    if door.to == outside and closed != at { exits.push("D{at}: {counts[at]}") }
-  }
+  walk.overloaded = @listed_doors().filter(door => walk.counts[door] > @capacity(door))
+  walk
+}
 
-  for at in listed_doors(listed, doors) {
-    door = doors[at]
-    if counts[at] <= door.width { continue }
-    remark = if loads[door.from] <= door.width { " (overlooked)" } else { "" }
-    rooms = listed.filter(room => loads[room] > 0 and can_walk(used, room, door.from))
-    overloads.add("  Overloaded: D{at} carries {counts[at]}, capacity {door.width}{remark}\n")
-    overloads.add("    Fed by: {rooms.map(room => place_name(room)).join(", ")}\n")
-  }
+fn Walk.passes(self) -> Bool { @overloaded.is_empty() and @stuck.is_empty() }
 
-  condition = closed.map(exit => "D{exit} unavailable") else "every exit open"
-  verdict = if overloads.is_empty() and stuck.is_empty() { "pass" } else { "FAIL" }
-  no_route = stuck.map((name, people) => "{name}: {people}")
-  "With {condition}: {verdict}\n"
-    + "  At exits: {escaped}{in_brackets(exits)}\n"
-    + "  No route: {loads.sum() - escaped}{in_brackets(no_route)}\n"
-    + overloads
+fn Walk.condition(self) -> Text {
+  @closed.map(exit => "D{exit} unavailable") else "every exit open"
+}
+
+fn word(passes: Bool) -> Str {
+  if passes { "pass" } else { "FAIL" }
 }
 
 fn in_brackets(items: [Text]) -> Text {
   if items.is_empty() { "" } else { " ({items.join(", ")})" }
 }
 
-test "the report agrees with people who walk out one at a time" (
-  ranks: [Place; 5],
-  loads: [Load; 5],
-  drawn: Doors,
-) with scenarios {
+fn Model.room_table(self) -> Text {
+  var rows: List<List<Text>> = [["Room", "Use", "Area", "People"]]
+  for room in @listed_rooms() {
+    space = @spaces[room]
+    rows.push([place_name(room), space.use.name, decimal(space.area), "{@load(room)}"])
+  }
+
+  rows.push(["Total", "", "", "{@listed_rooms().sum(room => @load(room))}"])
+  "Room loads\n" + unicode.format_table(rows, [:left, :left, :right, :right])
+}
+
+fn Model.door_table(self, walk: Walk) -> Text {
+  var rows: List<List<Text>> = [
+    ["Door", "From", "To", "Width", "Capacity", "Own room", "Older", "On routes", "New"],
+  ]
+  for at in @listed_doors() {
+    door = @doors[at]
+    is_used = walk.counts[at] > 0
+    passes = not walk.overloaded.has(at)
+    agrees = not is_used or passes == @older_passes(at)
+    rows.push([
+      "D{at}",
+      place_name(door.from),
+      place_name(door.to),
+      decimal(door.width),
+      "{@capacity(at)}",
+      "{@load(door.from)}",
+      word(@older_passes(at)),
+      "{walk.counts[at]}",
+      if is_used { word(passes) } else { "unused" },
+      if agrees { "" } else if passes { "cleared" } else { "overlooked" },
+    ])
+  }
+
+  "Doors, with every exit open\n"
+    + unicode.format_table(rows, [:left, :left, :left, :right, :right, :right, :left, :right])
+}
+
+fn Model.outcome(self, walk: Walk) -> Text {
+  var used = List<Door>(), exits = List<Text>()
+  for at in @listed_doors() {
+    if walk.counts[at] > 0 { used.push(@doors[at]) }
+    if @doors[at].to == outside and walk.closed != at { exits.push("D{at}: {walk.counts[at]}") }
+  }
+
+  no_route = walk.stuck.map((name, people) => "{name}: {people}")
+  var text = "With {walk.condition()}: {word(walk.passes())}\n"
+  text.add("  At exits: {walk.escaped}{in_brackets(exits)}\n")
+  text.add("  No route: {walk.stuck.values().sum()}{in_brackets(no_route)}\n")
+
+  for at in walk.overloaded {
+    remark = if @older_passes(at) { " (overlooked)" } else { "" }
+    rooms = @listed_rooms().filter(room => can_walk(used, room, @doors[at].from))
+    text.add("  Overloaded: D{at} carries {walk.counts[at]}, capacity {@capacity(at)}{remark}\n")
+    text.add("    Fed by: {rooms.map(room => place_name(room)).join(", ")}\n")
+  }
+
+  text
+}
+
+fn conditions(walks: [Walk]) -> Text { walks.map(walk => "with {walk.condition()}").join("; ") }
+
+fn Model.overlooked(self, walks: [Walk]) -> Text {
+  var lines = ""
+  for at in @listed_doors() {
+    found_in = walks.filter(walk => walk.overloaded.has(at))
+    if @older_passes(at) and found_in.size > 0 { lines.add("  D{at}: {conditions(found_in)}\n") }
+  }
+
+  "Doors that the older check overlooked\n" + if lines.is_empty() { "  None\n" } else { lines }
+}
+
+fn Model.expected(self) -> CommandResult {
+  var walks: List<Walk> = [@walk(none)]
+  for at in @listed_doors() {
+    if @doors[at].to == outside { walks.push(@walk(at)) }
+  }
+
+  failed = walks.filter(walk => not walk.passes())
+  var sections: List<Text> = [@room_table(), @door_table(walks[0])]
+  for walk in walks { sections.push(@outcome(walk)) }
+
+  sections.push(@overlooked(walks))
+  sections.push(
+    if failed.is_empty() { "Result: pass\n" } else { "Result: FAIL {conditions(failed)}\n" }
+  )
+  CommandResult { exit_code: if failed.is_empty() { 0 } else { 1 }, stdout: sections.join("\n") }
+}
+
+test "the report agrees with people who walk out one at a time" (drawn: Model) with scenarios {
   // Doors are turned toward the higher number. Circular routes have their own test.
-  doors = drawn.filter(door => door.from != door.to).map(door => {
+  doors = drawn.doors.filter(door => door.from != door.to).map(door => {
     Door { ..door, from: min(door.from, door.to), to: max(door.from, door.to) }
   })
 
-  // A plan needn't be written in walking order.
-  written = [3, 0, 4, 2, 1].sorted_by(space => ranks[space])
-  listed = listed_spaces(written, loads, doors)
-  var expected: List<Text> = [expected_outcome(listed, loads, doors, none)]
-  for at in listed_doors(listed, doors) {
-    if doors[at].to == outside { expected.push(expected_outcome(listed, loads, doors, at)) }
-  }
+  model = Model { ..drawn, doors }
 
   scenarios.run(main.main, autostart: false, () => {
-    write_file("code", json.encode(sketch.unit_code()))
-    write_file("plan", json.encode(draw(written, loads, doors)))
-    ran = run_command("code plan")
-    sections = ran.stdout.split_text("\n\n")
-    outcomes = sections.filter(section => section.starts_with("With "))
-    expect outcomes.map(text => "{text}\n") == expected
-    expect ran.exit_code == if expected.any(text => text.contains("FAIL")) { 1 } else { 0 }
-
-    overlooked = sections[sections.size - 2]
-    for at, door in doors {
-      is_overloaded = expected.any(text => text.contains("Overloaded: D{at} "))
-      expect overlooked.contains("  D{at}: ") == (is_overloaded and loads[door.from] <= door.width)
-    }
+    write_file("code", json.encode(model.code()))
+    write_file("plan", json.encode(model.plan()))
+    expect run_command("code plan") == model.expected()
   })
 }
 
-test "a plan is refused exactly when a door leads back to itself" (drawn: Doors) {
-  doors = drawn.filter(door => door.from != outside)
-  plan = draw([3, 0, 4, 2, 1], [1, 0, 1, 0, 1], doors)
+test "a plan is refused exactly when a door leads back to itself" (drawn: Model) {
+  doors = drawn.doors.filter(door => door.from != outside)
+  model = Model { ..drawn, doors }
   if doors.any(door => can_walk(doors, door.to, door.from)) {
-    expect Building.new(plan, sketch.unit_code()) fails :circular_route(_)
+    expect Building.new(model.plan(), model.code()) fails :circular_route(_)
   } else {
-    expect Building.new(plan, sketch.unit_code()).doors.size == doors.size
+    expect Building.new(model.plan(), model.code()).doors.size == doors.size
   }
 }
