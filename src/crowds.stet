@@ -24,10 +24,28 @@ pub fn split(crowd: People, widths: [Width]) -> List<People> {
   shares
 }
 
-// No door is more crowded than any other would be with one more person.
+// No door is more crowded than any other would be with one more person, and in a tie the earlier
+// door has that person. Together with the size of the crowd, this settles every share.
 pub spec fn is_balanced(shares: [People], widths: [Width]) -> Bool {
   shares.size == widths.size and every i in 0..shares.size {
-    every j in 0..shares.size { shares[i] * widths[j] <= (shares[j] + 1) * widths[i] }
+    every j in 0..shares.size {
+      would_stay(shares[i], widths[i], shares[j], widths[j], j < i)
+    }
+  }
+}
+
+// Whether the last person at one door had no reason to take the other.
+pub spec fn would_stay(
+  share: Int,
+  width: Int,
+  other_share: Int,
+  other_width: Int,
+  other_is_first: Bool,
+) -> Bool {
+  if other_is_first {
+    share * other_width < (other_share + 1) * width
+  } else {
+    share * other_width <= (other_share + 1) * width
   }
 }
 
@@ -48,7 +66,7 @@ fn rounded_down_shares(crowd: People, widths: [Width]) -> List<People> {
   }
 
   prove every i in 0..widths.size {
-    every j in 0..widths.size { shares[i] * widths[j] <= (shares[j] + 1) * widths[i] }
+    every j in 0..widths.size { shares[i] * widths[j] < (shares[j] + 1) * widths[i] }
   } by {
     rounding_down_is_balanced(crowd, total, widths[i], widths[j])
   }
@@ -58,7 +76,7 @@ fn rounded_down_shares(crowd: People, widths: [Width]) -> List<People> {
 
 proof fn rounding_down_is_balanced(crowd: Int, total: Int, a: Int, b: Int) {
   require crowd >= 0 and total > 0 and a > 0 and b > 0
-  claim (crowd * a / total) * b <= (crowd * b / total + 1) * a
+  claim (crowd * a / total) * b < (crowd * b / total + 1) * a
 
   prove (crowd * a / total) * total * b <= crowd * a * b
 }
@@ -71,12 +89,28 @@ fn roomiest(shares: [People], widths: [Width]) -> Size {
     (shares[result] + 1) * widths[i] <= (shares[i] + 1) * widths[result]
   }
 
+  claim every i in 0..result {
+    (shares[result] + 1) * widths[i] < (shares[i] + 1) * widths[result]
+  }
+
   var best: Size = 0
   for at in 0..widths.size {
     if (i128(shares[at]) + 1) * widths[best] < (i128(shares[best]) + 1) * widths[at] { best = at }
   }
 
   best
+}
+
+// So a claim that shares are balanced, and add up, says what each of them is.
+pub proof fn only_one_is_balanced(shares: [People], others: [People], widths: [Width]) {
+  require is_balanced(shares, widths)
+    and is_balanced(others, widths)
+    and shares.sum() == others.sum()
+  claim shares == others
+
+  prove every i in 0..widths.size {
+    every j in 0..widths.size { shares[i] <= others[i] or shares[j] >= others[j] }
+  }
 }
 
 // **Rounding never overloads a door** if the doors together have room for the crowd.
