@@ -127,7 +127,7 @@ pub proof fn fits_if_there_is_room(crowd: People, widths: [Width], per_person: W
   }
 }
 
-proof fn full_beside_overloaded(
+pub proof fn full_beside_overloaded(
   share: Int,
   width: Int,
   other_share: Int,

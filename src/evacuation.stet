@@ -33,6 +33,46 @@ pub spec fn accounts_for(result: Evacuation, site: Building, loads: [People]) ->
     }
 }
 
+// Whether a door is open, and has a route beyond it.
+pub spec fn is_usable(site: Building, is_open: [Bool], door: Int) -> Bool {
+  0 <= door < site.doors.size
+    and is_open.get(door) == true
+    and routes.leads_to(site, is_open, site.doors[door].to, site.spaces.size)
+}
+
+// Whether a space's crowd is divided between all of its usable doors as `crowds.split` has it, by
+// their own widths.
+pub spec fn divides_by_width(
+  site: Building,
+  is_open: [Bool],
+  through: [People],
+  space: Int,
+) -> Bool {
+  through.size == site.doors.size and every a, door in site.doors {
+    every b, other in site.doors {
+      if door.from == space
+          and other.from == space
+          and is_usable(site, is_open, a)
+          and is_usable(site, is_open, b) {
+        crowds.would_stay(through[a], door.width.units, through[b], other.width.units, b < a)
+      }
+    }
+  }
+}
+
+// How many people the usable doors out of a space are wide enough for, together.
+pub spec fn room_to_leave(site: Building, is_open: [Bool], space: Int) -> Int {
+  range_list(0, site.doors.size).sum(at => room_at(site, is_open, space, at))
+}
+
+spec fn room_at(site: Building, is_open: [Bool], space: Int, door: Int) -> Int {
+  if is_usable(site, is_open, door) and site.doors[door].from == space {
+    site.doors[door].width.units / site.width_per_person.units
+  } else {
+    0
+  }
+}
+
 pub fn evacuate(site: Building, loads: [People], is_open: [Bool]) -> Evacuation {
   require loads.size == site.spaces.size and is_open.size == site.doors.size
   claim accounts_for(result, site, loads)
@@ -45,6 +85,18 @@ pub fn evacuate(site: Building, loads: [People], is_open: [Bool]) -> Evacuation 
 
   claim every door, people in result.through { is_open[door] or people == 0 }
 
+  // **Each crowd divides by width** between the usable doors, and takes no others.
+  claim every space in 0..loads.size { divides_by_width(site, is_open, result.through, space) }
+  claim every door, people in result.through { is_usable(site, is_open, door) or people == 0 }
+
+  // **No door is overloaded while there's room** at the doors beside it.
+  claim every at, door in site.doors {
+    result.through[at] <= door.width.units / site.width_per_person.units
+      or leaving(site, result.through, door.from) > room_to_leave(site, is_open, door.from)
+  } by {
+    overloaded_only_if_full(site, is_open, result.through, at)
+  }
+
   has_route = routes.spaces_leading_to(site, is_open, site.outside())
   var progress = Evacuation { through: List.filled(site.doors.size, 0), remaining: copy loads }
 
@@ -53,11 +105,27 @@ pub fn evacuate(site: Building, loads: [People], is_open: [Bool]) -> Evacuation 
     // So a space that has been emptied stays empty.
     invariant every other in 0..space { not has_route[other] or progress.remaining[other] == 0 }
 
+    invariant progress.through.size == site.doors.size
+    invariant every door, people in progress.through {
+      people == 0 or (site.doors[door].from < space and is_usable(site, is_open, door))
+    }
+
+    invariant every other in 0..space { divides_by_width(site, is_open, progress.through, other) }
+
     if not has_route[space] { continue }
 
     ways = ways_out(site, space, is_open, has_route)
     shares = crowds.split(progress.remaining[space], ways.map(door => site.doors[door].width.units))
+    spec earlier = progress.through
     for at, door in ways {
+      invariant every i in 0..ways.size {
+        progress.through[ways[i]] == if i < at { shares[i] } else { 0 }
+      }
+
+      invariant every other, people in progress.through {
+        ways.has(other) or people == earlier[other]
+      }
+
       invariant accounts_for(progress, site, loads)
       invariant progress.remaining[space] == shares[at..].sum()
       invariant every other in 0..space { not has_route[other] or progress.remaining[other] == 0 }
@@ -78,6 +146,14 @@ fn ways_out(site: Building, space: Size, is_open: [Bool], has_route: [Bool]) -> 
       and site.doors[door].from == space
       and is_open[door]
       and has_route[site.doors[door].to]
+  }
+
+  claim every at, door in site.doors {
+    if door.from == space and is_open[at] and has_route[door.to] { result.has(at) }
+  }
+
+  claim every i in 0..result.size {
+    every j in 0..i { result[j] < result[i] }
   }
 
   (first, end) = site.doors_from(space)
@@ -150,5 +226,26 @@ proof fn one_door_changes(site: Building, before: [People], after: [People], doo
       at => if site.doors[at].from == space { before.get(at) else 0 } else { 0 },
       at => if site.doors[at].from == space { after.get(at) else 0 } else { 0 },
     )
+  }
+}
+
+// If one door is over its capacity, the balance makes every usable door beside it full.
+proof fn overloaded_only_if_full(site: Building, is_open: [Bool], through: [People], door: Size) {
+  require door < site.doors.size and divides_by_width(site, is_open, through, site.doors[door].from)
+  require is_usable(site, is_open, door) or through[door] == 0
+
+  spec space = site.doors[door].from
+  spec width = site.doors[door].width.units
+  spec per_person = site.width_per_person.units
+  claim through[door] <= width / per_person
+    or leaving(site, through, space) > room_to_leave(site, is_open, space)
+
+  if through[door] <= width / per_person { return }
+  prove every at, other in site.doors {
+    if other.from == space and is_usable(site, is_open, at) {
+      through[at] >= other.width.units / per_person
+    }
+  } by {
+    crowds.full_beside_overloaded(through[door], width, through[at], other.width.units, per_person)
   }
 }
