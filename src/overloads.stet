@@ -11,6 +11,13 @@ pub spec fn is_too_narrow(site: Building, door: building.Door, people: Int) -> B
   people * site.width_per_person.units > door.width.units
 }
 
+// Whether these are positions in a list of that size, in order and with none repeated.
+pub spec fn is_in_order(positions: [Size], size: Int) -> Bool {
+  every i, position in positions {
+    position < size and every j in 0..i { positions[j] < position }
+  }
+}
+
 pub fn find(site: Building, loads: [People], flow: Evacuation) -> List<Overload> {
   proved require evacuation.accounts_for(flow, site, loads)
 
@@ -21,6 +28,8 @@ pub fn find(site: Building, loads: [People], flow: Evacuation) -> List<Overload>
 
   // **Each names the rooms feeding it,** and there's always at least one.
   claim every overload in result { names_feeders(overload, site, loads, doors_in_use(flow)) }
+
+  claim is_in_order(result.map(overload => overload.door), site.doors.size)
 
   is_used = doors_in_use(flow)
   var overloads = List<Overload>()
@@ -43,7 +52,7 @@ pub fn find(site: Building, loads: [People], flow: Evacuation) -> List<Overload>
   overloads
 }
 
-fn doors_in_use(flow: Evacuation) -> List<Bool> {
+pub fn doors_in_use(flow: Evacuation) -> List<Bool> {
   claim result.size == flow.through.size
   claim every door, people in flow.through { result[door] == (people > 0) }
 
@@ -61,14 +70,18 @@ pub spec fn names_feeders(
   loads: [People],
   is_used: [Bool],
 ) -> Bool {
-  overload.door < site.doors.size and overload.fed_by.size > 0 and every room in 0..loads.size {
-    overload.fed_by.has(room) == feeds(site, loads, is_used, room, site.doors[overload.door].from)
-  }
+  overload.door < site.doors.size
+    and overload.fed_by.size > 0
+    and is_in_order(overload.fed_by, loads.size)
+    and every room in 0..loads.size {
+      overload.fed_by.has(room) == feeds(site, loads, is_used, room, site.doors[overload.door].from)
+    }
 }
 
 fn rooms_feeding(site: Building, loads: [People], is_used: [Bool], space: Size) -> List<Size> {
   require loads.size == site.spaces.size and is_used.size == site.doors.size and space < loads.size
   claim every room in 0..loads.size { result.has(room) == feeds(site, loads, is_used, room, space) }
+  claim is_in_order(result, loads.size)
 
   is_upstream = routes.spaces_leading_to(site, is_used, space)
   var rooms = List<Size>()

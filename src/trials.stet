@@ -27,6 +27,47 @@ pub fn Trial.run(site: Building, loads: [People], closed: Size? = none) -> Trial
       }
   }
 
+  // **Each crowd divides by width** between the doors that still lead out, and takes no others.
+  claim every space in 0..loads.size {
+    evacuation.divides_by_width(site, open_doors(site, closed), result.flow.through, space)
+  }
+
+  claim every door, people in result.flow.through {
+    evacuation.is_usable(site, open_doors(site, closed), door) or people == 0
+  }
+
+  // **Every overloaded door is found,** and no other, and each names the rooms feeding it.
+  claim every at, door in site.doors {
+    result.overloads.any(overload => overload.door == at)
+      == overloads.is_too_narrow(site, door, result.flow.through[at])
+  }
+
+  claim every overload in result.overloads {
+    overloads.names_feeders(overload, site, loads, overloads.doors_in_use(result.flow))
+  }
+
+  claim overloads.is_in_order(result.overloads.map(overload => overload.door), site.doors.size)
+
+  // **Rounding never fails a door.** Its crowd was too large for that space's doors together.
+  claim every overload in result.overloads {
+    evacuation.leaving(site, result.flow.through, site.doors[overload.door].from)
+      > evacuation.room_to_leave(site, open_doors(site, closed), site.doors[overload.door].from)
+  }
+
+  // **It passes exactly when** every door is wide enough, and every occupied room has a route.
+  claim result.passes()
+    == ((every at, door in site.doors {
+      not overloads.is_too_narrow(site, door, result.flow.through[at])
+    })
+      and every space, load in loads {
+        load == 0 or routes.leads_to(site, open_doors(site, closed), space, site.spaces.size)
+      })
+
+  // So a pass never leaves anyone inside.
+  claim if result.passes() {
+    evacuation.entering(site, result.flow.through, site.spaces.size) == loads.sum()
+  }
+
   flow = evacuation.evacuate(site, loads, open_doors(site, closed))
   Trial { closed, overloads: overloads.find(site, loads, flow), flow }
 }
@@ -47,6 +88,18 @@ pub type Verdict = wide_enough | overloaded | unused
 
 // Returns the new verdict on each door.
 pub fn Trial.verdicts(self) -> List<Verdict> {
+  claim result.size == @flow.through.size
+  claim every door, verdict in result {
+    verdict
+      == if @overloads.any(overload => overload.door == door) {
+        Verdict.overloaded
+      } else if @flow.through[door] == 0 {
+        Verdict.unused
+      } else {
+        Verdict.wide_enough
+      }
+  }
+
   var verdicts =
     @flow.through.map(people => if people == 0 { Verdict.unused } else { Verdict.wide_enough })
   for overload in @overloads { verdicts[overload.door] = :overloaded }
