@@ -116,6 +116,9 @@ pub fn Building.outside(self) -> Size { @spaces.size }
 
 // Returns the positions of the doors that lead outside.
 pub fn Building.exits(self) -> List<Size> {
+  claim every exit in result { exit < @doors.size and @doors[exit].to == @spaces.size }
+  claim every at, door in @doors { door.to != @spaces.size or result.has(at) }
+
   var exits = List<Size>()
   for at, door in @doors {
     if door.to == @outside() { exits.push(at) }

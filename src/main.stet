@@ -52,6 +52,26 @@ fn run(options: Options) -> Bool {
 
 // Prints the report, and returns whether the building passes.
 fn inspect(site: Building, survey: Survey) -> Bool {
+  // **It passes exactly when every trial does,** with every exit open and with each unavailable.
+  claim if succeeds {
+    result
+      == (Trial.run(site, survey.loads).passes() and every at, door in site.doors {
+        door.to != site.spaces.size or Trial.run(site, survey.loads, at).passes()
+      })
+  }
+
+  // **The summary is given exactly the overlooked doors,** each with the trials that show it.
+  claim before report.summary(_, found) {
+    found.overlooked_in.size == site.doors.size and every door, closures in found.overlooked_in {
+      closures.has(none) == Trial.run(site, survey.loads).shows_overlooked(survey, door)
+        and every at, exit in site.doors {
+          closures.has(at)
+            == (exit.to == site.spaces.size
+              and Trial.run(site, survey.loads, at).shows_overlooked(survey, door))
+        }
+    }
+  }
+
   all_open = Trial.run(site, survey.loads)
   print(report.room_loads(site, survey.loads))
   print(report.verdicts(site, survey, all_open))
@@ -59,7 +79,21 @@ fn inspect(site: Building, survey: Survey) -> Bool {
 
   var findings = Findings.new(site)
   findings.add(all_open, survey)
-  for exit in site.exits() {
+  exits = site.exits()
+  for done, exit in exits {
+    invariant findings.failed.is_empty()
+      == (all_open.passes()
+        and every i in 0..done { Trial.run(site, survey.loads, exits[i]).passes() })
+    invariant findings.overlooked_in.size == site.doors.size
+    invariant every door, closures in findings.overlooked_in {
+      closures.has(none) == all_open.shows_overlooked(survey, door)
+        and every at in 0..site.doors.size {
+          closures.has(at)
+            == (exits[..done].has(at)
+              and Trial.run(site, survey.loads, at).shows_overlooked(survey, door))
+        }
+    }
+
     trial = Trial.run(site, survey.loads, closed: exit)
     print(report.outcome(site, survey, trial))
     findings.add(trial, survey)

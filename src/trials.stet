@@ -115,6 +115,11 @@ pub table difference(older_passes: Bool, verdict: Verdict) -> Difference? {
   _     | _            => none
 }
 
+// Whether the older check passes a door that's overloaded in this trial.
+pub spec fn Trial.shows_overlooked(self, survey: Survey, door: Int) -> Bool {
+  survey.doors_pass.get(door) == true and @overloads.any(overload => overload.door == door)
+}
+
 // What the trials have found so far. The trials themselves aren't kept, since their lists of rooms
 // can be far larger than the plan.
 pub data Findings {
@@ -127,6 +132,17 @@ pub fn Findings.new(site: Building) -> Findings {
 }
 
 pub fn Findings.add(edit self, trial: Trial, survey: Survey) {
+  claim @failed == if trial.passes() { old @failed } else { old @failed + [trial.closed] }
+  claim @overlooked_in.size == (old @overlooked_in).size
+  claim every door, closures in @overlooked_in {
+    closures
+      == if trial.shows_overlooked(survey, door) {
+        (old @overlooked_in)[door] + [trial.closed]
+      } else {
+        (old @overlooked_in)[door]
+      }
+  }
+
   if not trial.passes() { @failed.push(trial.closed) }
   for door, verdict in trial.verdicts() {
     if difference(survey.doors_pass[door], verdict) == :overlooked {
