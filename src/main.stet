@@ -32,6 +32,17 @@ fn read_input<T: Owned>(file: cli.File, parse: fn([u8]) -> T fails json.Error) -
 
 // Returns whether the building passes.
 fn run(options: Options) -> Bool {
+  // What's inspected is the building that was made from the plan, with Python's answer about it.
+  claim before inspect(inspected, given) {
+    last Building.new returned built
+      and built == inspected
+      and last older.survey(asked) returned answer
+      and asked == inspected
+      and answer == given
+  }
+
+  claim if succeeds { last inspect returned passes and passes == result }
+
   code = read_input(options.code, source => Code.read(source))
   plan = read_input(options.plan, source => Plan.read(source))
   site = Building.new(plan, code) catch refusal {
@@ -108,6 +119,11 @@ fn print(section: Str) {
 }
 
 fn main() -> u8 {
+  // **The exit code is the building's verdict,** or 2 if there isn't one.
+  claim if run returned true { result == 0 }
+  claim if run returned false { result == 1 }
+  claim if run failed _ { result == 2 }
+
   options = cli.read<Options>("occupancy") catch e { return cli.report(e) }
   passes = run(options) catch e {
     return io.report(2, "occupancy: {system.unquoted_line(e.reason)}")

@@ -28,6 +28,13 @@ pub fn survey(site: Building) -> Survey {
 
   claim if succeeds { result.loads.sum() <= Int.max_value() }
 
+  // **The answer is Python's,** about this building, and is passed on unchanged.
+  claim before Older.check(spaces, doors, width_per_person) {
+    spaces == site.spaces and doors == site.doors and width_per_person == site.width_per_person
+  }
+
+  claim if succeeds { last Older.check returned given and given == result }
+
   answer = Older.check(site.spaces, site.doors, site.width_per_person)
   if answer.loads.size != site.spaces.size or answer.doors_pass.size != site.doors.size {
     fail SurveyError.wrong_size
