@@ -40,16 +40,84 @@ pub fn Refusal.message(self) -> Text {
   }
 }
 
+// A room's name, use, area and factor. A corridor has only a name.
+spec fn as_written(space: Space) -> (Text, Text?, Measure?, Measure?) {
+  if space.room is some(room) {
+    (space.name, room.use, room.area, room.area_per_person)
+  } else {
+    (space.name, none, none, none)
+  }
+}
+
+spec fn written_spaces(plan: Plan, code: Code) -> List<(Text, Text?, Measure?, Measure?)> {
+  plan.rooms.map(
+    room => (room.name, some(room.use), some(room.area), code.area_per_person.get(room.use))
+  ) + plan.corridors.map(name => (name, none, none, none))
+}
+
+spec fn name_at(spaces: [Space], at: Int) -> Text {
+  if 0 <= at < spaces.size { spaces[at].name } else { inputs.outside }
+}
+
+// A door's name, the names of its ends, and its width.
+spec fn door_as_written(door: Door, spaces: [Space]) -> (Text, Text, Text, Measure) {
+  (door.name, name_at(spaces, door.from), name_at(spaces, door.to), door.width)
+}
+
+spec fn written_doors(plan: Plan) -> List<(Text, Text, Text, Measure)> {
+  plan.doors.map(door => (door.name, door.from, door.to, door.width))
+}
+
+spec fn has_clear_names(spaces: [Space]) -> Bool {
+  every i, space in spaces {
+    space.name != inputs.outside and every j in 0..i { spaces[j].name != space.name }
+  }
+}
+
 pub fn Building.new(plan: Plan, code: Code) -> Building {
+  // **Every room and corridor is kept,** once each, with its own use, area and factor.
+  claim if succeeds {
+    is_permutation(result.spaces.map(space => as_written(space)), written_spaces(plan, code))
+  }
+
+  // **Every door is kept,** once each, with its own ends and width.
+  claim if succeeds {
+    is_permutation(
+      result.doors.map(door => door_as_written(door, result.spaces)),
+      written_doors(plan),
+    )
+  }
+
+  // A name means one place, so a door with the right names joins the right spaces.
+  claim if succeeds { has_clear_names(result.spaces) }
+  claim if succeeds { result.width_per_person == code.width_per_person }
+
   declared = declared_spaces(plan, code)
   turns = listing.turns(route_graph(declared, resolve_doors(plan, declared)), plan.rooms.size)
-  spaces =
-    List.filled_by(declared.size, at => at).sorted_by(at => turns[at]).map(at => declared[at])
+  spaces = in_turn(declared, turns)
+  proof permutation_map(spaces, declared, space => as_written(space))
   doors = resolve_doors(plan, spaces).sorted_by(door => door.from)
   Building { spaces, doors, width_per_person: code.width_per_person }
 }
 
+// Nothing is proved about the turns, but sorting by them can't lose or repeat a space.
+fn in_turn(spaces: [Space], turns: [Size]) -> List<Space> {
+  require turns.size == spaces.size
+  claim is_permutation(result, spaces)
+
+  var order = List.filled_by(spaces.size, at => at)
+  spec unsorted = order
+  prove unsorted.map(at => spaces[at]) == spaces
+  order.sort_by(at => turns[at])
+  proof permutation_map(order, unsorted, at => spaces[at])
+  order.map(at => spaces[at])
+}
+
 fn declared_spaces(plan: Plan, code: Code) -> List<Space> {
+  claim if succeeds {
+    result.map(space => as_written(space)) == written_spaces(plan, code)
+  }
+
   var spaces = List<Space>()
   for room in plan.rooms {
     area_per_person =
@@ -66,6 +134,11 @@ fn declared_spaces(plan: Plan, code: Code) -> List<Space> {
 }
 
 fn positions_by_name(spaces: [Space]) -> Map<Text, Size> {
+  claim if succeeds { has_clear_names(spaces) }
+  claim if succeeds {
+    every name, at in result { at < spaces.size and spaces[at].name == name }
+  }
+
   var positions = Map<Text, Size>()
   for at, space in spaces {
     if space.name == inputs.outside { fail Refusal.reserved_name }
@@ -77,6 +150,11 @@ fn positions_by_name(spaces: [Space]) -> Map<Text, Size> {
 }
 
 fn resolve_doors(plan: Plan, spaces: [Space]) -> List<Door> {
+  claim if succeeds { has_clear_names(spaces) }
+  claim if succeeds {
+    result.map(door => door_as_written(door, spaces)) == written_doors(plan)
+  }
+
   positions = positions_by_name(spaces)
   var doors = List<Door>(), names = Set<Text>()
   for door in plan.doors {
