@@ -123,6 +123,7 @@ fn main() -> u8 {
   claim if run returned true { result == 0 }
   claim if run returned false { result == 1 }
   claim if run failed _ { result == 2 }
+  claim run called or cli.read failed _
 
   options = cli.read<Options>("occupancy") catch e { return cli.report(e) }
   passes = run(options) catch e {
