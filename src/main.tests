@@ -1,5 +1,7 @@
 // These tests run the real main, and the real Python, on a simulated machine.
+import glue
 import server/scenarios { CommandResult, run_command, write_file }
+import ./older { Older }
 
 const example_code: [u8] = embed "../example/code.json"
 const example_plan: [u8] = embed "../example/centre.json"
@@ -44,6 +46,40 @@ test "a circular route is refused" with scenarios {
       example_plan.replace(`"to": "outside", "width": 1100`, `"to": "Hall", "width": 1100`),
     )
     expect run_command("code plan") == refused("plan: circular route: Lobby -> Hall -> Lobby")
+  })
+}
+
+type Broken {}
+
+Broken is Older {
+  fn check(
+    self,
+    _spaces: [building.Space],
+    _doors: [building.Door],
+    _per_person: inputs.Measure,
+  ) -> Survey {
+    fail glue.LibraryError { message: "out of order" }
+  }
+}
+
+test "nothing is reported if the older module fails" with scenarios, Older = Broken {} {
+  with_example(() => {
+    expect run_command("code plan") == refused("the older module failed: out of order")
+  })
+}
+
+test "nothing is reported if the older module's answer can't be used" with scenarios {
+  with_example(() => {
+    Older.check.answer_next(Survey { loads: [], doors_pass: [] })
+    expect run_command("code plan")
+      == refused("the older module didn't give one answer for each room and door")
+  })
+}
+
+test "a command line with no plan isn't a pass" with scenarios {
+  with_example(() => {
+    ran = run_command("code")
+    expect ran.exit_code == 2 and ran.stdout == "" and ran.stderr.contains("PLAN")
   })
 }
 

@@ -275,6 +275,14 @@ test "a plan is refused exactly when a door leads back to itself" (drawn: Model)
   model = Model { ..drawn, doors }
   if doors.any(door => can_walk(doors, door.to, door.from)) {
     expect Building.new(model.plan(), model.code()) fails :circular_route(_)
+
+    // The route that's named is one that people could walk.
+    _ = Building.new(model.plan(), model.code()) catch :circular_route(names) {
+      for at, name in names {
+        next = names[(at + 1) % names.size]
+        expect doors.any(door => place_name(door.from) == name and place_name(door.to) == next)
+      }
+    }
   } else {
     expect Building.new(model.plan(), model.code()).doors.size == doors.size
   }

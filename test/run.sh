@@ -45,3 +45,11 @@ expect_text out 'At exits: 9223372036854775807 (Front: 4611686018427387904, Back
 sed 's/"rooms": \[/&{"name": "B", "use": "any", "area": 0.000001}, /' plan > crowded
 expect_exit 2 code crowded
 expect_text err 'more people than can be counted'
+
+# A report that couldn't be written isn't a verdict.
+if [ -w /dev/full ]; then
+  code=0
+  "$PROGRAM" "$example/code.json" "$example/centre.json" > /dev/full 2> err || code=$?
+  [ "$code" = 2 ] || { echo "expected exit code 2 for lost output, got $code"; exit 1; }
+  expect_text err 'the report is incomplete'
+fi
