@@ -95,7 +95,6 @@ pub fn Building.new(plan: Plan, code: Code) -> Building {
   declared = declared_spaces(plan, code)
   turns = listing.turns(route_graph(declared, resolve_doors(plan, declared)), plan.rooms.size)
   spaces = in_turn(declared, turns)
-  proof permutation_map(spaces, declared, space => as_written(space))
   doors = resolve_doors(plan, spaces).sorted_by(door => door.from)
   Building { spaces, doors, width_per_person: code.width_per_person }
 }

@@ -105,7 +105,6 @@ pub fn evacuate(site: Building, loads: [People], is_open: [Bool]) -> Evacuation 
     // So a space that has been emptied stays empty.
     invariant every other in 0..space { not has_route[other] or progress.remaining[other] == 0 }
 
-    invariant progress.through.size == site.doors.size
     invariant every door, people in progress.through {
       people == 0 or (site.doors[door].from < space and is_usable(site, is_open, door))
     }
@@ -126,10 +125,11 @@ pub fn evacuate(site: Building, loads: [People], is_open: [Bool]) -> Evacuation 
         ways.has(other) or people == earlier[other]
       }
 
+      // Everyone is accounted for after each door, and not only at the end.
       invariant accounts_for(progress, site, loads)
+
       invariant progress.remaining[space] == shares[at..].sum()
       invariant every other in 0..space { not has_route[other] or progress.remaining[other] == 0 }
-      invariant every other, load in loads { has_route[other] or progress.remaining[other] == load }
 
       progress.pass(site, door, shares[at])
     }

@@ -95,7 +95,6 @@ fn inspect(site: Building, survey: Survey) -> Bool {
     invariant findings.failed.is_empty()
       == (all_open.passes()
         and every i in 0..done { Trial.run(site, survey.loads, exits[i]).passes() })
-    invariant findings.overlooked_in.size == site.doors.size
     invariant every door, closures in findings.overlooked_in {
       closures.has(none) == all_open.shows_overlooked(survey, door)
         and every at in 0..site.doors.size {

@@ -38,6 +38,7 @@ pub fn find(site: Building, loads: [People], flow: Evacuation) -> List<Overload>
       overload.door < at and names_feeders(overload, site, loads, is_used)
     }
 
+    // Of the doors so far, exactly those that are too narrow have been listed.
     invariant every done in 0..at {
       overloads.any(overload => overload.door == done)
         == is_too_narrow(site, site.doors[done], flow.through[done])
