@@ -64,22 +64,43 @@ The second is the plan.
 NOTES.md has the finer rules, and the questions that the spec leaves open.
 
 ## What's proved
+For any plan that's accepted:
+- Every room, corridor and door is kept, once each, and nothing is added. A room keeps its own use,
+  area and factor, a door keeps its own ends and width, and the width per person is the code's.
+- Python is asked about those rooms and doors, and its answer reaches the new check unchanged.
+
 For any building and any loads, with every exit open or with one unavailable:
 - The people at the final exits and the people with no route add up to the rooms' loads. Whoever
   starts in a space or enters it either leaves by one of its doors or is counted as having no route.
 - The people with no route are exactly those whose own room has none, and nobody leaves by the
   unavailable exit.
-- When a crowd is split between doors, the shares add up to the crowd. If those doors together have
-  room for it, rounding overloads none of them.
-- The search for overloaded doors finds exactly those that are too narrow for their count. It gives
-  each at least one room, and the rooms are exactly the occupied ones from which doors in use lead
-  there.
+- Each crowd divides between all the doors that still lead to an open exit, and takes no others. It
+  divides by their widths, exactly as NOTES.md says, even in a tie. If those doors together have
+  room for it, none of them is overloaded.
+- The doors that are found to be overloaded are exactly those that are too narrow for their count,
+  once each. Each has at least one room feeding it, and the rooms are exactly the occupied ones from
+  which doors in use lead there, once each.
+- That case passes exactly when no door is overloaded and every occupied room has a route.
+
+For a run whose arguments are accepted:
+- The exit code is 0 if the building passes with every exit open and with each one unavailable, and
+  1 if it fails in any of those cases. If the check or its report can't be finished, it's 2.
+- A door is recorded as overlooked in exactly the cases in which it's overloaded, if the older check
+  passes it, and otherwise never.
+
+The proofs begin once the two files have been read, and stop before the results are turned into
+text. They don't cover the Python, and don't rule out a crash.
 
 **Checked on every run:** that no route is circular, and that Python gave one answer for each room
 and door, with no negative load and a total that can be counted.
 
-**Only tested:** the Python module and its loads, reading the files and matching up their names,
-that a crowd is offered every usable door at its own width, that each exit is tried, comparing the
-verdicts, the printed report and the exit code. One test compares the command with a slow model in
-which people walk out one at a time. A script runs a tower of 10,000 rooms and 20 exits, which takes
-about two seconds.
+**Only tested:**
+- The Python module, its loads and its verdicts.
+- Reading the files, that a valid plan is accepted, and the reason given for refusing one.
+- The order in which rooms and doors are listed.
+- All of the printed report, including the table of the two verdicts and which doors are *cleared*.
+
+One test compares the whole report and the exit code with those of a slow model, in which people
+walk out one at a time. It varies the factors, the routes and the plan's order, in plans of five
+spaces and up to twelve doors. A script runs a tower of 10,000 rooms and 20 exits, which takes about
+two seconds.
