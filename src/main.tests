@@ -1,5 +1,6 @@
 // These tests run the real main, and the real Python, on a simulated machine.
 import glue
+import sim
 import server/scenarios { CommandResult, run_command, write_file }
 import ./older { Older }
 
@@ -65,6 +66,29 @@ Broken is Older {
 test "nothing is reported if the older module fails" with scenarios, Older = Broken {} {
   with_example(() => {
     expect run_command("code plan") == refused("the older module failed: out of order")
+  })
+}
+
+// A call to a foreign module panics if its process is killed or runs out of memory.
+type Crashing {}
+
+Crashing is Older {
+  fn check(
+    self,
+    _spaces: [building.Space],
+    _doors: [building.Door],
+    _per_person: inputs.Measure,
+  ) -> Survey {
+    panic("the library's process ended")
+  }
+}
+
+test "there's no verdict if Python's process dies" with scenarios, Older = Crashing {} {
+  sim.allow_panics(1)
+  with_example(() => {
+    ran = run_command("code plan")
+    expect ran.exit_code == 2 and ran.stdout == ""
+    expect ran.stderr.contains("occupancy: the older module crashed")
   })
 }
 
