@@ -1,5 +1,6 @@
 // What the older Python module, older/occupancy.py, says of a building. older.py answers the port.
 import glue
+import tasks
 import ./building { Building, Door, Space }
 import ./inputs { Measure }
 
@@ -16,6 +17,7 @@ pub port Older {
 }
 
 pub table SurveyError | message: Str {
+  crashed             | "the older module crashed, or gave an answer that can't be used"
   wrong_size          | "the older module didn't give one answer for each room and door"
   too_many_people     | "the rooms hold more people than can be counted"
 }
@@ -33,9 +35,15 @@ pub fn survey(site: Building) -> Survey {
     spaces == site.spaces and doors == site.doors and width_per_person == site.width_per_person
   }
 
-  claim if succeeds { last Older.check returned given and given == result }
+  claim if succeeds { Older.check returned result }
 
-  answer = Older.check(site.spaces, site.doors, site.width_per_person)
+  // The call panics if Python's process dies, or if its answer doesn't fit a Survey.
+  answer = tasks.isolated(
+    () => Older.check(site.spaces, site.doors, site.width_per_person)
+  ) catch tasks.StopReport(_) {
+    fail SurveyError.crashed
+  }
+
   if answer.loads.size != site.spaces.size or answer.doors_pass.size != site.doors.size {
     fail SurveyError.wrong_size
   }

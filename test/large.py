@@ -7,6 +7,9 @@ import re
 import subprocess
 from pathlib import Path
 
+# Scripts run a development build, which remarks on it if the isolated call to Python takes long.
+SLOW_TASK = re.compile(r"^A task has held its core .*\n(?:(?:  |in a task |It kept that core ).*\n)*", re.M)
+
 
 def door(start, end, width, number=0):
     return {"name": f"{start} to {end} {number}", "from": start, "to": end, "width": width}
@@ -40,7 +43,7 @@ def check(rooms, corridors, doors):
     plan = {"rooms": [{"name": name, "use": "office", "area": 25} for name in rooms], "corridors": corridors, "doors": doors}
     Path("plan").write_text(json.dumps(plan))
     ran = subprocess.run([os.environ["PROGRAM"], "code", "plan"], capture_output=True, text=True)
-    assert ran.returncode == 1 and ran.stderr == "", ran.stderr
+    assert ran.returncode == 1 and SLOW_TASK.sub("", ran.stderr) == "", ran.stderr
 
     counts = re.findall(r"At exits: (\d+).*\n  No route: (\d+)", ran.stdout)
     assert len(counts) == 1 + sum(each["to"] == "outside" for each in doors)
