@@ -1,5 +1,5 @@
 #!/usr/bin/env python3
-"""Checks that a plan whose doors are too narrow takes about as long as one whose doors aren't."""
+"""Checks that overloaded doors cost no more time than it takes to report them, in plans of each shape."""
 
 import json
 import os
@@ -14,7 +14,23 @@ def one_lobby():
     return rooms, ["Lobby"], [(room, "Lobby") for room in rooms] + [("Lobby", "outside")]
 
 
-def processor_time(rooms, corridors, routes, width):
+def suites():
+    """Each suite has an inner room, an outer room and a passage, which are far apart in the plan."""
+    inner, outer, passages = ([f"{kind} {number}" for number in range(10_000)] for kind in ("Inner", "Outer", "Passage"))
+    routes = [*zip(inner, outer), *zip(outer, passages), *((passage, "Lobby") for passage in passages)]
+    return inner + outer, [*passages, "Lobby"], routes + [("Lobby", "outside")]
+
+
+def branches():
+    """Corridors join in pairs, until there's only one."""
+    count = 2**14
+    names = [f"Space {number}" for number in range(2 * count - 1)]
+    routes = [(name, names[(at - 1) // 2] if at else "outside") for at, name in enumerate(names)]
+    return names[-count:], names[:-count], routes
+
+
+def time_per_byte(rooms, corridors, routes, width):
+    """Processor time, over the size of the plan and the report. Other scripts run alongside."""
     Path("code").write_text(json.dumps({"area_per_person": {"office": 10}, "width_per_person": 5}))
     plan = {
         "rooms": [{"name": name, "use": "office", "area": 25} for name in rooms],
@@ -27,8 +43,12 @@ def processor_time(rooms, corridors, routes, width):
     ran = subprocess.run([os.environ["PROGRAM"], "code", "plan"], capture_output=True, text=True)
     assert "\nResult: " in ran.stdout, ran.stderr
     assert ("  Overloaded: " in ran.stdout) == (width == NARROW)
-    return os.times().children_user - before
+    return (os.times().children_user - before) / (Path("plan").stat().st_size + len(ran.stdout))
 
 
-wide, narrow = (processor_time(*one_lobby(), width) for width in (WIDE, NARROW))
-assert narrow < 3 * wide, f"{narrow:.1f} s with narrow doors, and {wide:.1f} s with wide ones"
+slow = []
+for shape in (one_lobby, suites, branches):
+    ratio = time_per_byte(*shape(), NARROW) / time_per_byte(*shape(), WIDE)
+    if ratio > 3:
+        slow.append(f"{shape.__name__}: {ratio:.0f} times as long for each byte, with narrow doors")
+assert not slow, "\n".join(slow)
