@@ -32,6 +32,7 @@ pub fn find(site: Building, loads: [People], flow: Evacuation) -> List<Overload>
   claim is_in_order(result.map(overload => overload.door), site.doors.size)
 
   is_used = doors_in_use(flow)
+  ways_in = routes.doors_into_each(site, is_used)
   var overloads = List<Overload>()
   for at, door in site.doors {
     invariant every overload in overloads {
@@ -47,7 +48,8 @@ pub fn find(site: Building, loads: [People], flow: Evacuation) -> List<Overload>
     if flow.through[at] <= site.capacity(door) { continue }
 
     proof some_room_feeds(site, loads, flow, is_used, at, door.from)
-    overloads.push(Overload { door: at, fed_by: rooms_feeding(site, loads, is_used, door.from) })
+    fed_by = rooms_feeding(site, loads, is_used, ways_in, door.from)
+    overloads.push(Overload { door: at, fed_by })
   }
 
   overloads
@@ -79,17 +81,21 @@ pub spec fn names_feeders(
     }
 }
 
-fn rooms_feeding(site: Building, loads: [People], is_used: [Bool], space: Size) -> List<Size> {
-  require loads.size == site.spaces.size and is_used.size == site.doors.size and space < loads.size
+fn rooms_feeding(
+  site: Building,
+  loads: [People],
+  is_used: [Bool],
+  ways_in: [List<Size>],
+  space: Size,
+) -> List<Size> {
+  require loads.size == site.spaces.size and space < loads.size
+  proved require routes.are_ways_in(ways_in, site, is_used)
   claim every room in 0..loads.size { result.has(room) == feeds(site, loads, is_used, room, space) }
   claim is_in_order(result, loads.size)
 
-  is_upstream = routes.spaces_leading_to(site, is_used, space)
-  var rooms = List<Size>()
-  for room, load in loads {
-    if load > 0 and is_upstream[room] { rooms.push(room) }
-  }
-
+  var rooms =
+    routes.upstream_of(site, is_used, ways_in, space).into_list().filter(room => loads[room] > 0)
+  rooms.sort_by_int(room => room)
   rooms
 }
 
