@@ -28,6 +28,20 @@ test "a name is one line that isn't blank" {
   }
 }
 
+test "a name of invisible characters is blank" {
+  name = each(`"\u200b"`, `"\ufeff"`, `"\u3164"`, `"\u00ad \u2060"`)
+  expect plan_with_room(`"use": "office", "area": 1, "name": ` + name) fails json.Error {
+    path: "rooms[0].name",
+    ..,
+  }
+}
+
+test "a name may have the invisible characters that its spelling needs" {
+  name = each("کتاب\u{200c}خانه", "👩\u{200d}🔬")
+  expect plan_with_room(`"use": "office", "area": 1, "name": ` + json.quote(name)).rooms[0].name
+    == name
+}
+
 test "a missing, unknown or repeated field is refused" {
   fields = each(
     `"name": "A", "area": 1`,
