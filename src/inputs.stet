@@ -9,7 +9,11 @@ pub type Measure = Decimal(6) where it > 0, "must be above 0"
 pub type Name = Text where is_name(it), "must be one line that isn't blank"
 
 fn is_name(text: Str) -> Bool {
-  not unicode.trim(text).is_empty() and not text.chars.any(char => char.is_unsafe_to_print())
+  not looks_blank(text) and not text.chars.any(char => char.is_unsafe_to_print())
+}
+
+fn looks_blank(text: Str) -> Bool {
+  text.chars.all(char => char.is_space() or unicode.is_default_ignorable(char))
 }
 
 pub data Code {
