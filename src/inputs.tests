@@ -42,6 +42,20 @@ test "a name may have the invisible characters that its spelling needs" {
     == name
 }
 
+fn refusal_of(name: Str) -> Text {
+  _ = plan_with_room(`"use": "office", "area": 1, "name": ` + json.quote(name)) catch e {
+    return "{e.reason}"
+  }
+
+  "accepted"
+}
+
+const has_hidden_mark = "can't have a line break, a control character or a text direction mark"
+
+test "a Hebrew name with a direction mark is refused for that mark" {
+  expect refusal_of("חדר\u{200f} 1") == has_hidden_mark
+}
+
 test "a missing, unknown or repeated field is refused" {
   fields = each(
     `"name": "A", "area": 1`,
