@@ -56,6 +56,16 @@ test "a Hebrew name with a direction mark is refused for that mark" {
   expect refusal_of("חדר\u{200f} 1") == has_hidden_mark
 }
 
+test "any character in a name is accepted, or refused for what it is" {
+  for code in u32(0)..=0xffff {
+    char = Char.of(code) else continue
+    is_control = unicode.category(char) is :control | :line_separator | :paragraph_separator
+    sets_direction = code is 0x61c | 0x200e | 0x200f | 0x202a..=0x202e | 0x2066..=0x2069
+    expected = if is_control or sets_direction { has_hidden_mark } else { "accepted" }
+    expect (code, refusal_of("A{char}B")) == (code, "{expected}")
+  }
+}
+
 test "a missing, unknown or repeated field is refused" {
   fields = each(
     `"name": "A", "area": 1`,
