@@ -38,7 +38,9 @@ The spec is silent on these. Each says what the program does until the owner dec
   in the plan that has nothing unlisted leading into it, and the groups of doors follow the spaces.
 - For that order, a corridor takes the place of the first room in the plan that it leads to, by any
   route, or else comes after the rooms. Corridors that tie are in the plan's order.
-- Names have to match exactly, and are one line that isn't blank. No two doors may share a name, nor
-  may two rooms or corridors, and neither a room nor a corridor may be named `outside`.
+- Names have to match exactly. No two doors may share a name, nor may two rooms or corridors, and
+  neither a room nor a corridor may be named `outside`.
+- A name is refused if it has only spaces and invisible characters, or if it has a line break, a
+  control character such as a tab, or a mark that sets the direction of text.
 - Areas, widths and factors are above 0, with at most six decimal places. One with more is refused
   and never rounded. So is a file with an unknown or repeated field, or a use that has no factor.

@@ -6,11 +6,11 @@ import unicode
 pub type Measure = Decimal(6) where it > 0, "must be above 0"
 
 // Names are printed as they are, so one with a line break could forge a line of the report.
-pub type Name = Text where is_name(it), "must be one line that isn't blank"
+type Line = Text
+  where not it.chars.any(char => char.is_unsafe_to_print()),
+    "can't have a line break, a control character or a text direction mark"
 
-fn is_name(text: Str) -> Bool {
-  not looks_blank(text) and not text.chars.any(char => char.is_unsafe_to_print())
-}
+pub type Name = Line where not looks_blank(it), "can't be blank"
 
 fn looks_blank(text: Str) -> Bool {
   text.chars.all(char => char.is_space() or unicode.is_default_ignorable(char))

@@ -29,11 +29,7 @@ test "a name is one line that isn't blank" {
 }
 
 test "a name of invisible characters is blank" {
-  name = each(`"\u200b"`, `"\ufeff"`, `"\u3164"`, `"\u00ad \u2060"`)
-  expect plan_with_room(`"use": "office", "area": 1, "name": ` + name) fails json.Error {
-    path: "rooms[0].name",
-    ..,
-  }
+  expect refusal_of(each("\u{200b}", "\u{feff}", "\u{3164}", "\u{ad} \u{2060}")) == "can't be blank"
 }
 
 test "a name may have the invisible characters that its spelling needs" {
