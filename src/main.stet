@@ -32,6 +32,11 @@ fn read_input<T: Owned>(file: cli.File, parse: fn([u8]) -> T fails json.Error) -
 
 // Returns whether the building passes.
 fn run(options: Options) -> Bool {
+  // The building is made from the plan and the code just as they were read.
+  claim before Building.new(given_plan, given_code) {
+    last Plan.read returned given_plan and last Code.read returned given_code
+  }
+
   // What's inspected is the building that was made from the plan, with Python's answer about it.
   claim before inspect(inspected, given) {
     last Building.new returned built
