@@ -7,11 +7,19 @@ The spec is silent on these. Each says what the program does until the owner dec
    tests each door against the whole load of the room that it leaves, as if it were the only one.
    So the new check can also clear a door that the older one failed.
 2. **How does a crowd divide between doors?** By their widths, among the doors that still lead to an
-   open exit. People don't look ahead to avoid a narrow door further on.
+   open exit. People don't look ahead to avoid a narrow door further on. So a hall that passes with
+   two wide exits can fail once a third route, with a narrow gate, is added to its plan.
 3. **Must the other doors carry everyone when an exit is unavailable?** Yes, at the same width per
    person. Some codes ask for less, such as half of the capacity, so this may be stricter than yours.
 4. **May people walk a route backwards when their exit is unavailable?** No. They only follow
    declared routes, and are reported as having no route if none is left.
+5. **Should inner doors be made unavailable too?** Only final exits are, one at a time. So a building
+   whose people have one exit always fails, but a floor with a single stair passes if its lobby has
+   two exits.
+6. **Should a plan with no rooms be refused?** It passes, with exit code 0. So an export that lost
+   its rooms looks like a safe building to a script.
+7. **Should names that could be confused be refused?** They aren't. `A` and `A ` can be two rooms,
+   and a room named `A, B` reads as two in a list of the rooms feeding a door.
 
 ## Rules that must always hold
 1. Every occupant is counted at exactly one final exit, or is reported as having no route. Nobody is
@@ -28,11 +36,9 @@ The spec is silent on these. Each says what the program does until the owner dec
   would then be least crowded for its width. In a tie, that's the one that's first in the plan.
 - Crowds mix where they meet. So if a room's people reach a corridor, that room is named as feeding
   every door in use beyond it, even if it has fewer people than there are doors.
-- Only final exits are made unavailable, one at a time. So a building whose people have one exit
-  always fails.
 - The older verdict on a door is the same whichever exit is unavailable. It always passes a
   corridor's doors, since a corridor has no load of its own.
-- A room with no route is reported, and the plan isn't refused for it. A plan with no rooms passes.
+- A room with no route is reported, and the plan isn't refused for it.
 - Rooms and doors are listed in the plan's order, except that a space comes after those that lead
   into it, and doors are grouped by the space that they leave. So the next space is always the first
   in the plan that has nothing unlisted leading into it, and the groups of doors follow the spaces.

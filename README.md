@@ -84,23 +84,24 @@ For any building and any loads, with every exit open or with one unavailable:
 
 For a run whose arguments are accepted:
 - The exit code is 0 if the building passes with every exit open and with each one unavailable, and
-  1 if it fails in any of those cases. If the check or its report can't be finished, it's 2.
+  1 if it fails in any of those cases. If the check or its report stops with an error, it's 2.
 - A door is recorded as overlooked in exactly the cases in which it's overloaded, if the older check
   passes it, and otherwise never.
 
 The proofs begin once the two files have been read, and stop before the results are turned into
-text. They don't cover the Python, and don't rule out a crash.
+text. They don't cover the Python, and don't rule out a crash. A crash in the command itself would
+exit with 101, or with 102 if it ran out of memory.
 
 **Checked on every run:** that no route is circular, and that Python gave one answer for each room
 and door, with no negative load and a total that can be counted.
 
 **Only tested:**
-- The Python module, its loads and its verdicts.
+- The Python module, its loads and its verdicts, and that the exit code is 2 if it crashes.
 - Reading the files, that a valid plan is accepted, and the reason given for refusing one.
 - The order in which rooms and doors are listed.
 - All of the printed report, including the table of the two verdicts and which doors are *cleared*.
 
 One test compares the whole report and the exit code with those of a slow model, in which people
 walk out one at a time. It varies the factors, the routes and the plan's order, in plans of five
-spaces and up to twelve doors. A script runs a tower of 10,000 rooms and 20 exits, which takes about
-two seconds.
+spaces and up to twelve doors. Scripts run a tower of 10,000 rooms and 20 exits, which takes about
+two seconds, and check that large plans stay quick when every door is overloaded.
