@@ -61,7 +61,7 @@ The second is the plan.
   pass through rooms too.
 - A crowd divides by width between the doors that still lead to an open exit.
 
-NOTES.md has the finer rules, and the questions that the spec leaves open.
+NOTES.md has the finer rules.
 
 ## What's proved
 For any plan that's accepted:
