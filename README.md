@@ -54,6 +54,7 @@ The second is the plan.
 }
 ```
 
+- A plan with no rooms is refused, since nobody would be counted.
 - The doors are the routes. People go through each in one direction, and a door to `outside` is a
   final exit. Circular routes are refused, so write a corridor that can be left at either end as one
   space with two doors.

@@ -22,6 +22,7 @@ pub type Building {
   }
 
 pub type Refusal =
+  | no_rooms
   | reserved_name
   | repeated_space(name: Text)
   | repeated_door(name: Text)
@@ -31,6 +32,7 @@ pub type Refusal =
 
 pub fn Refusal.message(self) -> Text {
   match self {
+    :no_rooms => "the plan has no rooms, so there's nobody to count"
     :reserved_name => "a room or corridor can't be named \"{inputs.outside}\""
     :repeated_space(name) => "two rooms or corridors are named \"{name}\""
     :repeated_door(name) => "two doors are named \"{name}\""
@@ -91,6 +93,8 @@ pub fn Building.new(plan: Plan, code: Code) -> Building {
   // A name means one place, so a door with the right names joins the right spaces.
   claim if succeeds { has_clear_names(result.spaces) }
   claim if succeeds { result.width_per_person == code.width_per_person }
+
+  if plan.rooms.is_empty() { fail Refusal.no_rooms }
 
   declared = declared_spaces(plan, code)
   turns = listing.turns(route_graph(declared, resolve_doors(plan, declared)), plan.rooms.size)

@@ -29,7 +29,8 @@ test "a circular route is refused, and named in the direction of travel" {
 }
 
 test "a circular route is refused even if nobody would take it" {
-  expect refusal(sketch.plan([("A", 0)], [("A", "A", 1)])) == "circular route: A -> A"
+  expect refusal(sketch.plan([("Office", 9), ("A", 0)], [("A", "A", 1)]))
+    == "circular route: A -> A"
 }
 
 test "routes that part and meet again aren't circular" {
@@ -41,7 +42,8 @@ test "routes that part and meet again aren't circular" {
 }
 
 test "every name has to mean one thing" {
-  expect refusal(sketch.plan([("outside", 0)], [])) == `a room or corridor can't be named "outside"`
+  expect refusal(sketch.plan([("A", 1), ("outside", 0)], []))
+    == `a room or corridor can't be named "outside"`
   expect refusal(sketch.plan([("A", 1), ("A", 0)], [])) == `two rooms or corridors are named "A"`
   expect refusal(sketch.plan([("A", 1)], [("A", "outside", 1), ("A", "outside", 2)]))
     == `two doors are named "A>outside"`

@@ -21,4 +21,4 @@ test "a corridor doesn't hold back the room that it leads to" {
   expect listed(spaces, doors) == "Office Store Hall Lobby Shop Porch"
 }
 
-expect listed([], []) == ""
+expect turns(Graph.of_lists([]), 0) == []

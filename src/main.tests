@@ -16,6 +16,13 @@ fn with_example(scene: fn()) {
   })
 }
 
+// Checks a plan under a code in which a hall's area is its load, and a person needs a width of 5.
+fn check_plan(plan: Str) -> CommandResult {
+  write_file("code", `{"area_per_person": {"hall": 1}, "width_per_person": 5}`)
+  write_file("plan", plan)
+  run_command("code plan")
+}
+
 fn refused(message: Str) -> CommandResult {
   CommandResult { exit_code: 2, stderr: "occupancy: {message}\n" }
 }
@@ -47,6 +54,44 @@ test "a circular route is refused" with scenarios {
       example_plan.replace(`"to": "outside", "width": 1100`, `"to": "Hall", "width": 1100`),
     )
     expect run_command("code plan") == refused("plan: circular route: Lobby -> Hall -> Lobby")
+  })
+}
+
+test "a plan with no rooms is refused" with scenarios {
+  front = `{"name": "Front", "from": "Lobby", "to": "outside", "width": 900}`
+  plan = each(
+    `{"rooms": [], "doors": []}`,
+    `{"rooms": [], "corridors": ["Lobby"], "doors": [` + front + "]}",
+    `{"rooms": [], "doors": [` + front + "]}",
+  )
+  scenarios.run(main, autostart: false, () => {
+    expect check_plan(plan) == refused("plan: the plan has no rooms, so there's nobody to count")
+  })
+}
+
+test "a room with no doors is still checked, and its people have no route" with scenarios {
+  stdout = """
+    Room loads
+    Room   Use   Area  People
+    Hall   hall   0.5       1
+    Total                   1
+
+    Doors, with every exit open
+    Door  From  To  Width  Capacity  Own room  Older  On routes  New
+
+    With every exit open: FAIL
+      At exits: 0
+      No route: 1 (Hall: 1)
+
+    Doors that the older check overlooked
+      None
+
+    Result: FAIL with every exit open
+
+    """
+  scenarios.run(main, autostart: false, () => {
+    expect check_plan(`{"rooms": [{"name": "Hall", "use": "hall", "area": 0.5}], "doors": []}`)
+      == CommandResult { exit_code: 1, stdout }
   })
 }
 

@@ -39,6 +39,8 @@ fn decimal(tenths: Int) -> Text {
 
 fn Model.is_room(self, space: Int) -> Bool { @spaces[space].area > 0 }
 
+fn Model.has_rooms(self) -> Bool { @spaces.any(space => space.area > 0) }
+
 fn Model.load(self, space: Int) -> Int {
   @spaces[space].area.ceil_div(@area_per_person[Int(@spaces[space].use)])
 }
@@ -239,6 +241,11 @@ fn Model.overlooked(self, walks: [Walk]) -> Text {
 }
 
 fn Model.expected(self) -> CommandResult {
+  if not @has_rooms() {
+    stderr = "occupancy: plan: the plan has no rooms, so there's nobody to count\n"
+    return CommandResult { exit_code: 2, stderr }
+  }
+
   var walks: List<Walk> = [@walk(none)]
   for at in @listed_doors() {
     if @doors[at].to == outside { walks.push(@walk(at)) }
@@ -270,10 +277,14 @@ test "the report agrees with people who walk out one at a time" (drawn: Model) w
   })
 }
 
-test "a plan is refused exactly when a door leads back to itself" (drawn: Model) {
+test "a plan is refused exactly when it has no rooms or a door leads back to itself" (
+  drawn: Model,
+) {
   doors = drawn.doors.filter(door => door.from != outside)
   model = Model { ..drawn, doors }
-  if doors.any(door => can_walk(doors, door.to, door.from)) {
+  if not model.has_rooms() {
+    expect Building.new(model.plan(), model.code()) fails :no_rooms
+  } else if doors.any(door => can_walk(doors, door.to, door.from)) {
     expect Building.new(model.plan(), model.code()) fails :circular_route(_)
 
     // The route that's named is one that people could walk.
