@@ -61,6 +61,11 @@ The second is the plan.
 - Nobody starts in a corridor. Write a lobby that has its own occupants as a room, since routes may
   pass through rooms too.
 - A crowd divides by width between the doors that still lead to an open exit.
+- A name is refused if it begins or ends with a space, even a no-break one. Spaces and commas inside
+  it are fine.
+- Other names that merely look alike are accepted, as different rooms or doors. They might differ by
+  a doubled space inside, a letter from another alphabet, or an invisible character such as a
+  zero-width space, even at the end. So check that each door in the report is a real one.
 
 NOTES.md has the finer rules.
 

@@ -10,7 +10,10 @@ type Line = Text
   where not it.chars.any(char => char.is_unsafe_to_print()),
     "can't have a line break, a control character or a text direction mark"
 
-pub type Name = Line where not looks_blank(it), "can't be blank"
+type VisibleLine = Line where not looks_blank(it), "can't be blank"
+
+// Otherwise "Front " could be a second exit, and would look just like "Front" in the report.
+pub type Name = VisibleLine where unicode.trim(it) == it, "can't begin or end with a space"
 
 fn looks_blank(text: Str) -> Bool {
   text.chars.all(char => char.is_space() or unicode.is_default_ignorable(char))

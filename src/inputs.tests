@@ -62,6 +62,31 @@ test "any character in a name is accepted, or refused for what it is" {
   }
 }
 
+const has_end_space = "can't begin or end with a space"
+
+// Unicode's White_Space, apart from the control characters and line breaks.
+fn is_listed_space(code: u32) -> Bool {
+  code is 0x20 | 0xa0 | 0x1680 | 0x2000..=0x200a | 0x202f | 0x205f | 0x3000
+}
+
+test "only a space is refused for being at either end of a name" {
+  for code in u32(0)..=0xffff {
+    char = Char.of(code) else continue
+    expected = if is_listed_space(code) { "{has_end_space}" } else { refusal_of("A{char}B") }
+    expect (code, refusal_of("{char}A"), refusal_of("A{char}")) == (code, expected, expected)
+  }
+}
+
+test "a space at the end doesn't hide another reason to refuse a name" {
+  expect refusal_of(each(" ", "  ", "\u{a0}", " \u{200b} ")) == "can't be blank"
+  expect refusal_of(each("A\t", "\nA", " A\u{200f}B ", "\t")) == has_hidden_mark
+}
+
+test "a use in the code may have a space at its end" {
+  code = Code.read(`{"area_per_person": {"office ": 9}, "width_per_person": 5}`)
+  expect code.area_per_person.keys() == ["office "]
+}
+
 test "a missing, unknown or repeated field is refused" {
   fields = each(
     `"name": "A", "area": 1`,

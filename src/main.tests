@@ -95,6 +95,79 @@ test "a room with no doors is still checked, and its people have no route" with 
   })
 }
 
+test "a space at the end of a name doesn't make a second exit" with scenarios {
+  plan = `
+    {"rooms": [{"name": "Hall", "use": "hall", "area": 150}],
+     "doors": [{"name": "Front", "from": "Hall", "to": "outside", "width": 900},
+               {"name": "Front ", "from": "Hall", "to": "outside", "width": 900}]}
+    `
+  scenarios.run(main, autostart: false, () => {
+    expect check_plan(plan) == refused("plan: doors[1].name: can't begin or end with a space")
+  })
+}
+
+const hall_with_two_exits = `
+  {"rooms": [{"name": "Hall, east", "use": "hall", "area": 150}],
+   "corridors": ["Lobby"],
+   "doors": [{"name": "Front door", "from": "Hall, east", "to": "outside", "width": 900},
+             {"name": "Back door", "from": "Hall, east", "to": "outside", "width": 750}]}
+  `
+
+test "a name with a space at either end is refused, wherever it is" with scenarios {
+  (place, field, name) = each(
+    ("rooms[0].name", "", "Hall, east"),
+    ("rooms[0].use", "", "hall"),
+    ("corridors[0]", "", "Lobby"),
+    ("doors[0].name", "", "Front door"),
+    ("doors[0].from", `"from": `, "Hall, east"),
+    ("doors[0].to", "", "outside"),
+  )
+  (spaced, reason) = each(
+    ("{name} ", "can't begin or end with a space"),
+    ("\u{a0}{name}", "can't begin or end with a space"),
+    ("  ", "can't be blank"),
+  )
+  plan = hall_with_two_exits.replace("{field}\"{name}\"", "{field}\"{spaced}\"")
+  scenarios.run(main, autostart: false, () => {
+    expect check_plan(plan) == refused("plan: {place}: {reason}")
+  })
+}
+
+test "spaces and commas inside a name are fine" with scenarios {
+  stdout = """
+    Room loads
+    Room        Use   Area  People
+    Hall, east  hall   150     150
+    Total                      150
+
+    Doors, with every exit open
+    Door        From        To       Width  Capacity  Own room  Older  On routes  New
+    Front door  Hall, east  outside    900       180       150  pass          82  pass
+    Back door   Hall, east  outside    750       150       150  pass          68  pass
+
+    With every exit open: pass
+      At exits: 150 (Front door: 82, Back door: 68)
+      No route: 0
+
+    With Front door unavailable: pass
+      At exits: 150 (Back door: 150)
+      No route: 0
+
+    With Back door unavailable: pass
+      At exits: 150 (Front door: 150)
+      No route: 0
+
+    Doors that the older check overlooked
+      None
+
+    Result: pass
+
+    """
+  scenarios.run(main, autostart: false, () => {
+    expect check_plan(hall_with_two_exits) == CommandResult { exit_code: 0, stdout }
+  })
+}
+
 type Broken {}
 
 Broken is Older {
