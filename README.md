@@ -99,7 +99,7 @@ text. They don't cover the Python, and don't rule out a crash. A crash in the co
 exit with 101, or with 102 if it ran out of memory.
 
 **Checked on every run:** that no route is circular, and that Python gave one answer for each room
-and door, with no negative load and a total that can be counted.
+and door, with no negative load and a total that's above 0 and can be counted.
 
 **Only tested:**
 - The Python module, its loads and its verdicts, and that the exit code is 2 if it crashes.

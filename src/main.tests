@@ -218,6 +218,13 @@ test "nothing is reported if the older module's answer can't be used" with scena
   })
 }
 
+test "a building doesn't pass if the older module counts nobody in it" with scenarios {
+  scenarios.run(main, autostart: false, () => {
+    Older.check.answer_next(Survey { loads: [0, 0], doors_pass: [true, true] })
+    expect check_plan(hall_with_two_exits) == refused("the older module counted nobody in any room")
+  })
+}
+
 test "a command line with no plan isn't a pass" with scenarios {
   with_example(() => {
     ran = run_command("code")

@@ -19,6 +19,7 @@ pub port Older {
 pub table SurveyError | message: Str {
   crashed             | "the older module crashed, or gave an answer that can't be used"
   wrong_size          | "the older module didn't give one answer for each room and door"
+  nobody_counted      | "the older module counted nobody in any room"
   too_many_people     | "the rooms hold more people than can be counted"
 }
 
@@ -52,6 +53,9 @@ pub fn survey(site: Building) -> Survey {
   for load in answer.loads {
     total = total.checked_add(load) else fail SurveyError.too_many_people
   }
+
+  // Every building has a room, whose load is rounded up, so only a fault in the Python gives 0.
+  if total == 0 { fail SurveyError.nobody_counted }
 
   answer
 }

@@ -16,6 +16,7 @@ FAULTS = [
     "os.kill(os.getpid(), signal.SIGKILL)",
     "return None",
     "return RoomResult(1, [])",
+    "return RoomResult(0, verdicts)",
     "return RoomResult(-1, verdicts)",
     "return RoomResult(1.5, verdicts)",
     "return RoomResult(2**62, verdicts)",
