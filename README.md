@@ -71,6 +71,8 @@ NOTES.md has the finer rules.
 
 ## What's proved
 For any plan that's accepted:
+- It has at least one room.
+- No two rooms or corridors, and no two doors, have names that differ only by spaces at their ends.
 - Every room, corridor and door is kept, once each, and nothing is added. A room keeps its own use,
   area and factor, a door keeps its own ends and width, and the width per person is the code's.
 - Python is asked about those rooms and doors, and its answer reaches the new check unchanged.
@@ -91,6 +93,8 @@ For any building and any loads, with every exit open or with one unavailable:
 For a run whose arguments are accepted:
 - The exit code is 0 if the building passes with every exit open and with each one unavailable, and
   1 if it fails in any of those cases. If the check or its report stops with an error, it's 2.
+- There's no verdict, and so no pass, unless at least one person was counted. That rests on a check
+  of Python's answer, which is made on every run.
 - A door is recorded as overlooked in exactly the cases in which it's overloaded, if the older check
   passes it, and otherwise never.
 
@@ -98,12 +102,14 @@ The proofs begin once the two files have been read, and stop before the results 
 text. They don't cover the Python, and don't rule out a crash. A crash in the command itself would
 exit with 101, or with 102 if it ran out of memory.
 
-**Checked on every run:** that no route is circular, and that Python gave one answer for each room
-and door, with no negative load and a total that's above 0 and can be counted.
+**Checked on every run:** that no name begins or ends with a space, that no route is circular, and
+that Python gave one answer for each room and door, with no negative load and a total that's above 0
+and can be counted.
 
 **Only tested:**
 - The Python module, its loads and its verdicts, and that the exit code is 2 if it crashes.
 - Reading the files, that a valid plan is accepted, and the reason given for refusing one.
+- Which characters count as spaces.
 - The order in which rooms and doors are listed.
 - All of the printed report, including the table of the two verdicts and which doors are *cleared*.
 

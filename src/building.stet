@@ -1,6 +1,7 @@
 // A plan whose names have been resolved, with its spaces in the order that people walk through
 // them.
 import graph
+import unicode
 import ./inputs { Code, Measure, Plan }
 import ./listing
 
@@ -76,7 +77,24 @@ spec fn has_clear_names(spaces: [Space]) -> Bool {
   }
 }
 
+// No two of the names are the same but for spaces at their ends.
+spec fn differ_when_trimmed(names: [Text]) -> Bool {
+  every i, name in names {
+    every j in 0..i { unicode.trim(names[j]) != unicode.trim(name) }
+  }
+}
+
 pub fn Building.new(plan: Plan, code: Code) -> Building {
+  // **A plan with no rooms is refused,** and no other is refused for that reason.
+  claim (fails :no_rooms) == plan.rooms.is_empty()
+
+  // **A space at the end of a name never makes a second room, corridor or door.**
+  claim if succeeds {
+    differ_when_trimmed(plan.rooms.map(room => room.name) + plan.corridors)
+  }
+
+  claim if succeeds { differ_when_trimmed(plan.doors.map(door => door.name)) }
+
   // **Every room and corridor is kept,** once each, with its own use, area and factor.
   claim if succeeds {
     is_permutation(result.spaces.map(space => as_written(space)), written_spaces(plan, code))
@@ -121,6 +139,8 @@ fn declared_spaces(plan: Plan, code: Code) -> List<Space> {
     result.map(space => as_written(space)) == written_spaces(plan, code)
   }
 
+  claim never (fails :no_rooms)
+
   var spaces = List<Space>()
   for room in plan.rooms {
     area_per_person =
@@ -158,9 +178,17 @@ fn resolve_doors(plan: Plan, spaces: [Space]) -> List<Door> {
     result.map(door => door_as_written(door, spaces)) == written_doors(plan)
   }
 
+  claim if succeeds { differ_when_trimmed(plan.doors.map(door => door.name)) }
+  claim never (fails :no_rooms)
+
   positions = positions_by_name(spaces)
   var doors = List<Door>(), names = Set<Text>()
-  for door in plan.doors {
+  for done, door in plan.doors {
+    invariant every i in 0..done { names.has(plan.doors[i].name) }
+    invariant every i in 0..done {
+      every j in 0..i { plan.doors[j].name != plan.doors[i].name }
+    }
+
     if names.has(door.name) { fail Refusal.repeated_door(door.name) }
     names.add(door.name)
 
@@ -179,6 +207,8 @@ fn resolve_doors(plan: Plan, spaces: [Space]) -> List<Door> {
 
 // Returns which spaces lead into which, unless a route is circular.
 fn route_graph(spaces: [Space], doors: [Door]) -> graph.Graph {
+  claim never (fails :no_rooms)
+
   var entered_from = List.filled(spaces.size, List<Int>())
   for door in doors {
     if door.to < spaces.size { entered_from[door.to].push(door.from) }

@@ -48,6 +48,9 @@ fn run(options: Options) -> Bool {
 
   claim if succeeds { last inspect returned passes and passes == result }
 
+  // **There's no verdict unless at least one person was counted.**
+  claim before inspect(_, given) { given.loads.sum() >= 1 }
+
   code = read_input(options.code, source => Code.read(source))
   plan = read_input(options.plan, source => Plan.read(source))
   site = Building.new(plan, code) catch refusal {

@@ -29,7 +29,7 @@ pub fn survey(site: Building) -> Survey {
     result.loads.size == site.spaces.size and result.doors_pass.size == site.doors.size
   }
 
-  claim if succeeds { result.loads.sum() <= Int.max_value() }
+  claim if succeeds { 1 <= result.loads.sum() <= Int.max_value() }
 
   // **The answer is Python's,** about this building, and is passed on unchanged.
   claim before Older.check(spaces, doors, width_per_person) {
