@@ -28,6 +28,18 @@ The exit code is 0 if the building passes. It's 1 if a door is overloaded or any
 even if that's only with an exit unavailable. It's 2 if the check couldn't be made, and standard
 error says why.
 
+## What a verdict means
+- **People don't look ahead.** A crowd divides by width between the doors that still lead to an open
+  exit, even if there's a narrow door further on. So a hall that passes with two wide exits can fail
+  once you add a third route with a narrow gate. A fail doesn't show that no other way of sharing
+  out the crowd would fit.
+- **Losing an exit earns no allowance.** The other doors have to carry everyone, at the same width
+  per person. If your code asks for less, such as half of the capacity, a building can fail here and
+  still meet it.
+- **Only final exits are made unavailable, one at a time.** So a building whose people have one exit
+  always fails, but a floor with a single stair can pass if its lobby has two exits. A pass says
+  nothing about a blocked stair or inner door, or about losing two exits at once.
+
 ## The two files
 The first has the factors from your code. Any units will do if the plan uses the same ones. These
 are square metres and millimetres, and come from no real code.
@@ -60,7 +72,6 @@ The second is the plan.
   space with two doors.
 - Nobody starts in a corridor. Write a lobby that has its own occupants as a room, since routes may
   pass through rooms too.
-- A crowd divides by width between the doors that still lead to an open exit.
 - A name is refused if it begins or ends with a space, even a no-break one. Spaces and commas inside
   it are fine.
 - Other names that merely look alike are accepted, as different rooms or doors. They might differ by
