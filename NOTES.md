@@ -12,11 +12,17 @@
 7. A plan never passes unless at least one person was counted.
 8. No two rooms or corridors, and no two doors, in a plan that's accepted have names that differ only
    by spaces at their ends.
+9. With `--directed`, a door is reported as overloaded only if no sharing fits. Then at least one
+   bottleneck is named, and each holds more people than its doors can take.
+10. Directing never loses or invents anyone, never overloads a door, and never uses an unavailable
+    exit.
+11. Without `--directed`, nobody is directed and no bottleneck is named.
 
 ## Other rules
 - The older check tests each door against the whole load of the room that it leaves, as if it were
   the only door. So the new check can also clear a door that the older one failed.
-- A crowd divides by width among the doors that still lead to an open exit, without looking ahead.
+- Unless it's directed, a crowd divides by width among the doors that still lead to an open exit,
+  without looking ahead.
 - Final exits are made unavailable one at a time, and inner doors aren't.
 - With an exit unavailable, the other doors carry everyone at the same width per person.
 - Nobody walks a route backwards. People who have no declared route left are reported as having none.
@@ -44,3 +50,23 @@
   and the reason says where in the plan the name is.
 - Areas, widths and factors are above 0, with at most six decimal places. One with more is refused
   and never rounded. So is a file with an unknown or repeated field, or a use that has no factor.
+
+### With `--directed`
+- Each case is worked out afresh: with every exit open, and with each one unavailable.
+- A *sharing* takes everyone who has a route to an open exit, in whole people, along declared routes.
+  It may divide each crowd in any way. It *fits* if no door carries more than its capacity.
+- If the split by width fits, it stands. Otherwise the sharing that fits and changes least is used.
+  Its change is the sum, over all doors, of how far each count is from its count by width. In a tie
+  any will do, but the same files always give the same report.
+- A directed case's counts take the place of those by width everywhere, including whether a door is
+  unused, cleared or overlooked. Its heading still says `FAIL` if anyone has no route.
+- If no sharing fits, the split by width is reported, and then the bottlenecks. They leave out the
+  unavailable exit, the spaces that have no route, and the doors into those.
+- The *shortfall* of a set of spaces is its rooms' loads, less the capacities of the doors that lead
+  out of it. The bottlenecks are the smallest set with the greatest shortfall, divided into as many
+  parts as possible while any two spaces that a door joins stay together.
+- A door that's too narrow for one person is still a route. So it's listed among a bottleneck's
+  doors, with a capacity of 0.
+- `Directed` lines and a bottleneck's rooms and doors are in their tables' order. Bottlenecks are in
+  the order of their first rooms.
+- The last line names the cases that failed, or if none did, those that needed directing.
