@@ -138,6 +138,16 @@ pub fn evacuate(site: Building, loads: [People], is_open: [Bool]) -> Evacuation 
   progress
 }
 
+// Sends the given number of people through each door. Panics if a space has too few to send.
+pub fn follow(site: Building, loads: [People], counts: [People]) -> Evacuation {
+  require loads.size == site.spaces.size and counts.size == site.doors.size
+
+  var progress = Evacuation { through: List.filled(site.doors.size, 0), remaining: copy loads }
+  for door, people in counts { progress.pass(site, door, people) }
+
+  progress
+}
+
 // Nobody takes a door that's closed, or one that has no route beyond it.
 fn ways_out(site: Building, space: Size, is_open: [Bool], has_route: [Bool]) -> List<Size> {
   require is_open.size == site.doors.size and has_route.size == site.spaces.size + 1

@@ -1,4 +1,4 @@
-// occupancy CODE PLAN
+// occupancy [--directed] CODE PLAN
 //
 // Reads an inspector's code and a building's plan, and prints the report on that building.
 import cli
@@ -16,6 +16,7 @@ import ./trials { Findings, Trial }
 data Options {
   code: cli.File,  // a JSON file of the factors in your code
   plan: cli.File,  // a JSON file of the rooms, corridors and doors
+  directed: Bool,  // direct crowds that don't fit, or else say where the building is too small
 }
 
 Options is cli.Cli { code as "CODE", plan as "PLAN" }
@@ -38,7 +39,7 @@ fn run(options: Options) -> Bool {
   }
 
   // What's inspected is the building that was made from the plan, with Python's answer about it.
-  claim before inspect(inspected, given) {
+  claim before inspect(inspected, given, _) {
     last Building.new returned built
       and built == inspected
       and last older.survey(asked) returned answer
@@ -49,7 +50,9 @@ fn run(options: Options) -> Bool {
   claim if succeeds { last inspect returned passes and passes == result }
 
   // **There's no verdict unless at least one person was counted.**
-  claim before inspect(_, given) { given.loads.sum() >= 1 }
+  claim before inspect(_, given, _) { given.loads.sum() >= 1 }
+
+  claim before inspect(_, _, may_direct) { may_direct == options.directed }
 
   code = read_input(options.code, source => Code.read(source))
   plan = read_input(options.plan, source => Plan.read(source))
@@ -66,32 +69,34 @@ fn run(options: Options) -> Bool {
     }
   }
 
-  inspect(site, survey)
+  inspect(site, survey, options.directed)
 }
 
 // Prints the report, and returns whether the building passes.
-fn inspect(site: Building, survey: Survey) -> Bool {
+fn inspect(site: Building, survey: Survey, may_direct: Bool) -> Bool {
   // **It passes exactly when every trial does,** with every exit open and with each unavailable.
   claim if succeeds {
     result
-      == (Trial.run(site, survey.loads).passes() and every at, door in site.doors {
-        door.to != site.spaces.size or Trial.run(site, survey.loads, at).passes()
-      })
+      == (Trial.run(site, survey.loads, none, may_direct).passes()
+        and every at, door in site.doors {
+          door.to != site.spaces.size or Trial.run(site, survey.loads, at, may_direct).passes()
+        })
   }
 
   // **The summary is given exactly the overlooked doors,** each with the trials that show it.
   claim before report.summary(_, found) {
     found.overlooked_in.size == site.doors.size and every door, closures in found.overlooked_in {
-      closures.has(none) == Trial.run(site, survey.loads).shows_overlooked(survey, door)
+      closures.has(none)
+          == Trial.run(site, survey.loads, none, may_direct).shows_overlooked(survey, door)
         and every at, exit in site.doors {
           closures.has(at)
             == (exit.to == site.spaces.size
-              and Trial.run(site, survey.loads, at).shows_overlooked(survey, door))
+              and Trial.run(site, survey.loads, at, may_direct).shows_overlooked(survey, door))
         }
     }
   }
 
-  all_open = Trial.run(site, survey.loads)
+  all_open = Trial.run(site, survey.loads, none, may_direct)
   print(report.room_loads(site, survey.loads))
   print(report.verdicts(site, survey, all_open))
   print(report.outcome(site, survey, all_open))
@@ -102,17 +107,17 @@ fn inspect(site: Building, survey: Survey) -> Bool {
   for done, exit in exits {
     invariant findings.failed.is_empty()
       == (all_open.passes()
-        and every i in 0..done { Trial.run(site, survey.loads, exits[i]).passes() })
+        and every i in 0..done { Trial.run(site, survey.loads, exits[i], may_direct).passes() })
     invariant every door, closures in findings.overlooked_in {
       closures.has(none) == all_open.shows_overlooked(survey, door)
         and every at in 0..site.doors.size {
           closures.has(at)
             == (exits[..done].has(at)
-              and Trial.run(site, survey.loads, at).shows_overlooked(survey, door))
+              and Trial.run(site, survey.loads, at, may_direct).shows_overlooked(survey, door))
         }
     }
 
-    trial = Trial.run(site, survey.loads, closed: exit)
+    trial = Trial.run(site, survey.loads, exit, may_direct)
     print(report.outcome(site, survey, trial))
     findings.add(trial, survey)
   }

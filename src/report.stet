@@ -17,6 +17,12 @@ table verdict_word(verdict: Verdict) -> Str {
   :unused      => "unused"
 }
 
+table heading_word(passes: Bool, is_directed: Bool) -> Str {
+  true  | false => "pass"
+  true  | true  => "pass if directed"
+  false | _     => "FAIL"
+}
+
 pub fn room_loads(site: Building, loads: [People]) -> Text {
   var rows: List<List<Text>> = [["Room", "Use", "Area", "People"]]
   for at, space in site.spaces {
@@ -53,7 +59,7 @@ pub fn verdicts(site: Building, survey: Survey, trial: Trial) -> Text {
     + unicode.format_table(rows, [:left, :left, :left, :right, :right, :right, :left, :right])
 }
 
-// Says where everyone ends up, and which doors are overloaded on the way.
+// Says where everyone ends up, and which doors' counts are directed or overloaded on the way.
 pub fn outcome(site: Building, survey: Survey, trial: Trial) -> Text {
   var at_exits = List<(Str, People)>(), no_route = List<(Str, People)>()
   for exit in site.exits() {
@@ -66,9 +72,17 @@ pub fn outcome(site: Building, survey: Survey, trial: Trial) -> Text {
     if people > 0 { no_route.push((site.name_of(space), people)) }
   }
 
-  var text = "\nWith {condition(site, trial.closed)}: {pass_or_fail(trial.passes())}\n"
+  var text =
+    "\nWith {condition(site, trial.closed)}: {heading_word(trial.passes(), trial.is_directed())}\n"
   text.add("  At exits: {head_count(at_exits)}\n")
   text.add("  No route: {head_count(no_route)}\n")
+
+  if trial.instead_of is some(by_width) {
+    for at, people in trial.flow.through {
+      if people == by_width[at] { continue }
+      text.add("  Directed: {site.doors[at].name} carries {people} instead of {by_width[at]}\n")
+    }
+  }
 
   for overload in trial.overloads {
     door = site.doors[overload.door]
@@ -101,10 +115,12 @@ pub fn summary(site: Building, findings: Findings) -> Text {
     text.add("  {site.doors[door].name}: {conditions(site, closures)}\n")
   }
 
-  result = if findings.failed.is_empty() {
-    "pass"
-  } else {
+  result = if not findings.failed.is_empty() {
     "FAIL {conditions(site, findings.failed)}"
+  } else if not findings.directed.is_empty() {
+    "pass if directed {conditions(site, findings.directed)}"
+  } else {
+    "pass"
   }
 
   text + "\nResult: {result}\n"

@@ -1,5 +1,6 @@
 // One run of the new check, and how its verdicts compare with the older ones.
 import ./building { Building }
+import ./directing
 import ./evacuation { Evacuation }
 import ./older { People, Survey }
 import ./overloads { Overload }
@@ -9,9 +10,15 @@ pub data Trial {
   closed: Size?,  // the exit that's unavailable, if any
   flow: Evacuation,
   overloads: List<Overload>,
+  instead_of: List<People>?,  // each door's count by width, if people were directed
 }
 
-pub fn Trial.run(site: Building, loads: [People], closed: Size? = none) -> Trial {
+pub fn Trial.run(
+  site: Building,
+  loads: [People],
+  closed: Size? = none,
+  may_direct: Bool = false,
+) -> Trial {
   claim result.closed == closed and evacuation.accounts_for(result.flow, site, loads)
 
   // **Nobody leaves by an unavailable exit.**
@@ -27,11 +34,15 @@ pub fn Trial.run(site: Building, loads: [People], closed: Size? = none) -> Trial
       }
   }
 
-  // **Each crowd divides by width** between the doors that still lead out, and takes no others.
-  claim every space in 0..loads.size {
+  // **Nobody is directed without the option.**
+  claim may_direct or not result.is_directed()
+
+  // Otherwise **each crowd divides by width** between the doors that still lead out.
+  claim result.is_directed() or every space in 0..loads.size {
     evacuation.divides_by_width(site, open_doors(site, closed), result.flow.through, space)
   }
 
+  // Either way, it takes no others.
   claim every door, people in result.flow.through {
     evacuation.is_usable(site, open_doors(site, closed), door) or people == 0
   }
@@ -68,8 +79,15 @@ pub fn Trial.run(site: Building, loads: [People], closed: Size? = none) -> Trial
     evacuation.entering(site, result.flow.through, site.spaces.size) == loads.sum()
   }
 
-  flow = evacuation.evacuate(site, loads, open_doors(site, closed))
-  Trial { closed, overloads: overloads.find(site, loads, flow), flow }
+  is_open = open_doors(site, closed)
+  var flow = evacuation.evacuate(site, loads, is_open), instead_of: List<People>? = none
+  if may_direct and not directing.has_room(site, flow) {
+    if directing.find(site, loads, is_open, flow) is some(sharing) {
+      instead_of = replace(edit flow, sharing).through
+    }
+  }
+
+  Trial { closed, overloads: overloads.find(site, loads, flow), flow, instead_of }
 }
 
 fn open_doors(site: Building, closed: Size?) -> List<Bool> {
@@ -82,6 +100,8 @@ fn open_doors(site: Building, closed: Size?) -> List<Bool> {
 pub fn Trial.passes(self) -> Bool {
   @overloads.is_empty() and @flow.remaining.all(people => people == 0)
 }
+
+pub fn Trial.is_directed(self) -> Bool { @instead_of is not none }
 
 // A door that nobody takes, such as one into a dead end, hasn't been shown to be wide enough.
 pub type Verdict = wide_enough | overloaded | unused
@@ -124,15 +144,18 @@ pub spec fn Trial.shows_overlooked(self, survey: Survey, door: Int) -> Bool {
 // can be far larger than the plan.
 pub data Findings {
   failed: List<Size?>,               // the `closed` of each trial that failed
+  directed: List<Size?>,             // the same, for each in which people were directed
   overlooked_in: List<List<Size?>>,  // the same, for each door that was overlooked
 }
 
 pub fn Findings.new(site: Building) -> Findings {
-  Findings { failed: [], overlooked_in: List.filled(site.doors.size, List<Size?>()) }
+  Findings { failed: [], directed: [], overlooked_in: List.filled(site.doors.size, List<Size?>()) }
 }
 
 pub fn Findings.add(edit self, trial: Trial, survey: Survey) {
   claim @failed == if trial.passes() { old @failed } else { old @failed + [trial.closed] }
+  claim @directed
+    == if trial.is_directed() { old @directed + [trial.closed] } else { old @directed }
   claim @overlooked_in.size == (old @overlooked_in).size
   claim every door, closures in @overlooked_in {
     closures
@@ -144,6 +167,7 @@ pub fn Findings.add(edit self, trial: Trial, survey: Survey) {
   }
 
   if not trial.passes() { @failed.push(trial.closed) }
+  if trial.is_directed() { @directed.push(trial.closed) }
   for door, verdict in trial.verdicts() {
     if difference(survey.doors_pass[door], verdict) == :overlooked {
       @overlooked_in[door].push(trial.closed)

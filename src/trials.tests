@@ -28,5 +28,5 @@ test "a door can be overlooked only when an exit is unavailable" {
   findings.add(Trial.run(site, survey.loads), survey)
   for exit in site.exits() { findings.add(Trial.run(site, survey.loads, exit), survey) }
 
-  expect findings == Findings { failed: [1], overlooked_in: [[], [], [1]] }
+  expect findings == Findings { failed: [1], directed: [], overlooked_in: [[], [], [1]] }
 }

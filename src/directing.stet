@@ -1,0 +1,72 @@
+// Directs crowds that don't fit when they divide by width. Nothing is proved about the search in
+// rerouting.stet, so what it proposes is checked here.
+import ./building { Building }
+import ./evacuation { Evacuation }
+import ./older { People }
+import ./rerouting
+import ./routes
+
+// Returns the sharing that fits and changes least, if any fits.
+pub fn find(site: Building, loads: [People], is_open: [Bool], by_width: Evacuation) -> Evacuation? {
+  is_usable = usable_doors(site, is_open)
+  limits = door_limits(site, is_usable)
+  :counts(through, prices) = rerouting.propose(site, limits, by_width.through) else return none
+
+  flow = evacuation.follow(site, loads, through)
+  if flow.remaining != by_width.remaining
+      or not is_best(site, limits, by_width.through, through, prices) {
+    panic("the search proposed counts that lose someone, don't fit or change too much")
+  }
+
+  flow
+}
+
+// Whether no door carries more than its capacity.
+pub fn has_room(site: Building, flow: Evacuation) -> Bool {
+  for at, door in site.doors {
+    if flow.through[at] > site.capacity(door) { return false }
+  }
+
+  true
+}
+
+fn usable_doors(site: Building, is_open: [Bool]) -> List<Bool> {
+  has_route = routes.spaces_leading_to(site, is_open, site.outside())
+  List.filled_by(site.doors.size, at => is_open[at] and has_route[site.doors[at].to])
+}
+
+fn door_limits(site: Building, is_usable: [Bool]) -> List<People> {
+  List.filled_by(site.doors.size, at => if is_usable[at] {
+    site.capacity(site.doors[at])
+  } else {
+    0
+  })
+}
+
+// Suppose that everyone who passes through a door earns the fall in price across it. All sharings
+// earn the same in total, since their people start and end in the same places. So a sharing changes
+// least if no door by itself could do better, for its change less its earnings.
+fn is_best(
+  site: Building,
+  limits: [People],
+  by_width: [People],
+  through: [People],
+  prices: [Int],
+) -> Bool {
+  if prices.size != site.outside() + 1 { return false }
+  for at, door in site.doors {
+    fall = prices[door.from] - prices[door.to]
+    if not is_best_count(through[at], limits[at], by_width[at], fall) { return false }
+  }
+
+  true
+}
+
+// Whether a count is within its limit, and neither one more person nor one fewer would do better.
+fn is_best_count(count: People, limit: People, by_width: People, fall: Int) -> Bool {
+  cost_of_next = if count < by_width { -1 } else { 1 }
+  cost_of_last = if count > by_width { 1 } else { -1 }
+  count <= limit
+    and (count == limit or cost_of_next >= fall)
+    and (count == 0 or cost_of_last <= fall)
+}
