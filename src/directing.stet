@@ -1,16 +1,22 @@
 // Directs crowds that don't fit when they divide by width. Nothing is proved about the search in
 // rerouting.stet, so what it proposes is checked here.
+import ./bottlenecks { Bottleneck }
 import ./building { Building }
 import ./evacuation { Evacuation }
 import ./older { People }
 import ./rerouting
 import ./routes
 
-// Returns the sharing that fits and changes least, if any fits.
-pub fn find(site: Building, loads: [People], is_open: [Bool], by_width: Evacuation) -> Evacuation? {
+pub type Outcome = directed(Evacuation) | too_small(List<Bottleneck>)
+
+// Returns the sharing that fits and changes least, or else the reasons that none fits.
+pub fn find(site: Building, loads: [People], is_open: [Bool], by_width: Evacuation) -> Outcome {
   is_usable = usable_doors(site, is_open)
   limits = door_limits(site, is_usable)
-  :counts(through, prices) = rerouting.propose(site, limits, by_width.through) else return none
+  (through, prices) = match rerouting.propose(site, limits, by_width.through) {
+    :counts(counts, final_prices) => (counts, final_prices)
+    :trapped(is_trapped) => return :too_small(bottlenecks.among(site, loads, is_usable, is_trapped))
+  }
 
   flow = evacuation.follow(site, loads, through)
   if flow.remaining != by_width.remaining
@@ -18,7 +24,7 @@ pub fn find(site: Building, loads: [People], is_open: [Bool], by_width: Evacuati
     panic("the search proposed counts that lose someone, don't fit or change too much")
   }
 
-  flow
+  :directed(flow)
 }
 
 // Whether no door carries more than its capacity.

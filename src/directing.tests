@@ -19,7 +19,7 @@ test "nobody is directed to an unavailable exit, or toward one" {
   by_width = evacuation.evacuate(hall(), [150, 0, 0], is_open)
   expect not has_room(hall(), by_width)
   expect find(hall(), [150, 0, 0], is_open, by_width)
-    == Evacuation { through: [0, 20, 130, 0, 20], remaining: [0, 0, 0] }
+    == :directed(Evacuation { through: [0, 20, 130, 0, 20], remaining: [0, 0, 0] })
 }
 
 test "the check refuses counts that don't fit, or that change more than they have to" {

@@ -1,5 +1,6 @@
 // The sections of the printed report.
 import unicode
+import ./bottlenecks { Bottleneck }
 import ./building { Building }
 import ./inputs { Measure }
 import ./older { People, Survey }
@@ -59,7 +60,7 @@ pub fn verdicts(site: Building, survey: Survey, trial: Trial) -> Text {
     + unicode.format_table(rows, [:left, :left, :left, :right, :right, :right, :left, :right])
 }
 
-// Says where everyone ends up, and which doors' counts are directed or overloaded on the way.
+// Says where everyone ends up, which doors are directed or overloaded, and names any bottlenecks.
 pub fn outcome(site: Building, survey: Survey, trial: Trial) -> Text {
   var at_exits = List<(Str, People)>(), no_route = List<(Str, People)>()
   for exit in site.exits() {
@@ -93,7 +94,17 @@ pub fn outcome(site: Building, survey: Survey, trial: Trial) -> Text {
     text.add("    Fed by: {overload.fed_by.map(room => site.name_of(room)).join(", ")}\n")
   }
 
+  for bottleneck in trial.bottlenecks { text.add(describe(site, bottleneck)) }
+
   text
+}
+
+fn describe(site: Building, bottleneck: Bottleneck) -> Text {
+  (load, capacity) = (bottleneck.load, bottleneck.capacity)
+  rooms = bottleneck.spaces.filter(space => site.spaces[space].room is not none)
+  "  Bottleneck: load {load}, capacity {capacity}, short by {load - capacity}\n"
+    + "    Rooms: {rooms.map(room => site.name_of(room)).join(", ")}\n"
+    + "    Doors: {bottleneck.doors.map(door => site.doors[door].name).join(", ")}\n"
 }
 
 fn condition(site: Building, closed: Size?) -> Text {

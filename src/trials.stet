@@ -1,4 +1,5 @@
 // One run of the new check, and how its verdicts compare with the older ones.
+import ./bottlenecks { Bottleneck }
 import ./building { Building }
 import ./directing
 import ./evacuation { Evacuation }
@@ -10,7 +11,8 @@ pub data Trial {
   closed: Size?,  // the exit that's unavailable, if any
   flow: Evacuation,
   overloads: List<Overload>,
-  instead_of: List<People>?,  // each door's count by width, if people were directed
+  instead_of: List<People>?,      // each door's count by width, if people were directed
+  bottlenecks: List<Bottleneck>,  // if directing was tried, and no sharing fits
 }
 
 pub fn Trial.run(
@@ -81,13 +83,21 @@ pub fn Trial.run(
 
   is_open = open_doors(site, closed)
   var flow = evacuation.evacuate(site, loads, is_open), instead_of: List<People>? = none
+  var too_small = List<Bottleneck>()
   if may_direct and not directing.has_room(site, flow) {
-    if directing.find(site, loads, is_open, flow) is some(sharing) {
-      instead_of = replace(edit flow, sharing).through
+    match directing.find(site, loads, is_open, flow) {
+      :directed(sharing) => instead_of = replace(edit flow, sharing).through
+      :too_small(found) => too_small = found
     }
   }
 
-  Trial { closed, overloads: overloads.find(site, loads, flow), flow, instead_of }
+  Trial {
+    closed,
+    overloads: overloads.find(site, loads, flow),
+    flow,
+    instead_of,
+    bottlenecks: too_small,
+  }
 }
 
 fn open_doors(site: Building, closed: Size?) -> List<Bool> {
