@@ -1,5 +1,7 @@
 // Compares the command with a slow model, in which people walk out of the plan one at a time.
+import arrays
 import json
+import random
 import unicode
 import server/scenarios { CommandResult, run_command, write_file }
 import ./building { Building }
@@ -134,6 +136,8 @@ data Walk {
   escaped: Int = 0,
   stuck: Map<Text, Int> = Map(),
   overloaded: List<Int> = [],
+  instead_of: List<Int>? = none,      // the counts by width, if people were directed
+  bottlenecks: List<List<Int>> = [],  // the spaces in each
 }
 
 fn Model.walk(self, closed: Int?) -> Walk {
@@ -158,6 +162,114 @@ fn Walk.passes(self) -> Bool { @overloaded.is_empty() and @stuck.is_empty() }
 
 fn Walk.condition(self) -> Text {
   @closed.map(exit => "D{exit} unavailable") else "every exit open"
+}
+
+// Whether a door is left once the unavailable exit and the spaces with no route are set aside.
+fn Model.is_usable(self, closed: Int?, door: Int) -> Bool {
+  var open = copy @doors
+  if closed is some(exit) { _ = open.remove(exit) }
+  closed != door and can_walk(open, @doors[door].to, outside)
+}
+
+fn Model.usable_doors(self, closed: Int?) -> List<Int> {
+  @listed_doors().filter(door => @is_usable(closed, door))
+}
+
+fn Model.spaces_with_routes(self, closed: Int?) -> List<Int> {
+  usable = @usable_doors(closed)
+  @listed_spaces().filter(space => usable.any(door => @doors[door].from == space))
+}
+
+fn Model.doors_out_of(self, closed: Int?, spaces: [Int]) -> List<Int> {
+  @usable_doors(closed).filter(at => spaces.has(@doors[at].from) and not spaces.has(@doors[at].to))
+}
+
+fn Model.shortfall(self, closed: Int?, spaces: [Int]) -> Int {
+  spaces.sum(space => @load(space)) - @doors_out_of(closed, spaces).sum(door => @capacity(door))
+}
+
+// Tries every set of spaces, and divides the one that's shortest of room.
+fn Model.bottlenecks(self, closed: Int?) -> List<List<Int>> {
+  var sets: List<List<Int>> = [[]]
+  for space in @spaces_with_routes(closed) { sets += sets.map(set => set + [space]) }
+
+  worst = sets.sorted_by(set => (-@shortfall(closed, set), set.size))[0]
+  inner = @doors.filter(door => worst.has(door.from) and worst.has(door.to))
+  either_way = inner + inner.map(door => Door { ..door, from: door.to, to: door.from })
+  var parts = List<List<Int>>()
+  for room in worst.filter(space => @is_room(space)) {
+    parts.push_unique(worst.filter(space => can_walk(either_way, room, space)))
+  }
+
+  parts
+}
+
+fn change(counts: [Int], by_width: [Int]) -> Int {
+  List.filled_by(counts.size, door => (counts[door] - by_width[door]).abs()).sum()
+}
+
+// Adds one person by the way that adds least to the change, which may turn others back at a door.
+fn Model.add_person(self, walk: Walk, usable: [Int], counts: [Int], room: Int) -> List<Int>? {
+  var best = List<List<Int>?>.filled(outside + 1, none)  // the counts, if they walk to each place
+  best[room] = copy counts
+  for _ in 0..outside {
+    for at in usable {
+      door = @doors[at]
+      for (from, to, step) in [(door.from, door.to, 1), (door.to, door.from, -1)] {
+        var next = best[from] else continue
+        next[at] += step
+        is_better =
+          best[to].map(known => change(next, walk.counts) < change(known, walk.counts)) else true
+        if is_better and 0 <= next[at] <= @capacity(at) { best[to] = next }
+      }
+    }
+  }
+
+  best[outside]
+}
+
+// Returns the least change of any sharing that fits, if there is one.
+fn Model.least_change(self, walk: Walk) -> Int? {
+  usable = @usable_doors(walk.closed)
+  var counts = List.filled(@doors.size, 0)
+  for room in @spaces_with_routes(walk.closed) {
+    for _ in 0..@load(room) { counts = try @add_person(walk, usable, counts, room) }
+  }
+
+  change(counts, walk.counts)
+}
+
+fn Model.is_fitting_sharing(self, closed: Int?, counts: [Int]) -> Bool {
+  doors = @listed_doors()
+  doors.all(at => 0 <= counts[at] <= @capacity(at) and (counts[at] == 0 or @is_usable(closed, at)))
+    and @spaces_with_routes(closed).all(space => {
+      @load(space) + doors.filter(at => @doors[at].to == space).sum(at => counts[at])
+        == doors.filter(at => @doors[at].from == space).sum(at => counts[at])
+    })
+}
+
+// Returns the counts by width, as the report's `Directed` lines for this case amend them.
+fn Walk.directed_counts(self, report: Str) -> List<Int> {
+  var counts = copy @counts
+  for section in report.split_text("\n\n") {
+    if not section.starts_with("With {@condition()}:") { continue }
+    for line in section.lines() {
+      ["Directed:", door, "carries", people, ..] = line.words().list() else continue
+      counts[door[1..].to_int() else panic("a door")] = people.to_int() else panic("a count")
+    }
+  }
+
+  counts
+}
+
+// In a tie any sharing will do, so this takes the report's, once it's shown to be one of the best.
+fn Model.direct(self, walk: Walk, report: Str) -> Walk {
+  if walk.overloaded.is_empty() { return walk }
+  least = @least_change(walk) else return Walk { ..walk, bottlenecks: @bottlenecks(walk.closed) }
+
+  counts = walk.directed_counts(report)
+  expect @is_fitting_sharing(walk.closed, counts) and change(counts, walk.counts) == least
+  Walk { ..walk, counts, overloaded: [], instead_of: walk.counts }
 }
 
 fn word(passes: Bool) -> Str {
@@ -214,15 +326,30 @@ fn Model.outcome(self, walk: Walk) -> Text {
   }
 
   no_route = walk.stuck.map((name, people) => "{name}: {people}")
-  var text = "With {walk.condition()}: {word(walk.passes())}\n"
+  proviso = if walk.passes() and walk.instead_of is not none { " if directed" } else { "" }
+  var text = "With {walk.condition()}: {word(walk.passes())}{proviso}\n"
   text.add("  At exits: {walk.escaped}{in_brackets(exits)}\n")
   text.add("  No route: {walk.stuck.values().sum()}{in_brackets(no_route)}\n")
+
+  by_width = walk.instead_of else walk.counts
+  for at in @listed_doors().filter(door => walk.counts[door] != by_width[door]) {
+    text.add("  Directed: D{at} carries {walk.counts[at]} instead of {by_width[at]}\n")
+  }
 
   for at in walk.overloaded {
     remark = if @older_passes(at) { " (overlooked)" } else { "" }
     rooms = @listed_rooms().filter(room => can_walk(used, room, @doors[at].from))
     text.add("  Overloaded: D{at} carries {walk.counts[at]}, capacity {@capacity(at)}{remark}\n")
     text.add("    Fed by: {rooms.map(room => place_name(room)).join(", ")}\n")
+  }
+
+  for part in walk.bottlenecks {
+    rooms = part.filter(space => @is_room(space))
+    doors = @doors_out_of(walk.closed, part)
+    (load, capacity) = (rooms.sum(room => @load(room)), doors.sum(door => @capacity(door)))
+    text.add("  Bottleneck: load {load}, capacity {capacity}, short by {load - capacity}\n")
+    text.add("    Rooms: {rooms.map(room => place_name(room)).join(", ")}\n")
+    text.add("    Doors: {doors.map(door => "D{door}").join(", ")}\n")
   }
 
   text
@@ -240,7 +367,8 @@ fn Model.overlooked(self, walks: [Walk]) -> Text {
   "Doors that the older check overlooked\n" + if lines.is_empty() { "  None\n" } else { lines }
 }
 
-fn Model.expected(self) -> CommandResult {
+// `directed_report` is what the command printed, if it was given `--directed`.
+fn Model.expected(self, directed_report: Str? = none) -> CommandResult {
   if not @has_rooms() {
     stderr = "occupancy: plan: the plan has no rooms, so there's nobody to count\n"
     return CommandResult { exit_code: 2, stderr }
@@ -251,13 +379,17 @@ fn Model.expected(self) -> CommandResult {
     if @doors[at].to == outside { walks.push(@walk(at)) }
   }
 
+  if directed_report is some(report) { walks = walks.map(walk => @direct(walk, report)) }
+
   failed = walks.filter(walk => not walk.passes())
+  directed = walks.filter(walk => walk.instead_of is not none)
   var sections: List<Text> = [@room_table(), @door_table(walks[0])]
   for walk in walks { sections.push(@outcome(walk)) }
 
   sections.push(@overlooked(walks))
+  pass = if directed.is_empty() { "pass" } else { "pass if directed {conditions(directed)}" }
   sections.push(
-    if failed.is_empty() { "Result: pass\n" } else { "Result: FAIL {conditions(failed)}\n" }
+    if failed.is_empty() { "Result: {pass}\n" } else { "Result: FAIL {conditions(failed)}\n" }
   )
   CommandResult { exit_code: if failed.is_empty() { 0 } else { 1 }, stdout: sections.join("\n") }
 }
@@ -274,7 +406,56 @@ test "the report agrees with people who walk out one at a time" (drawn: Model) w
     write_file("code", json.encode(model.code()))
     write_file("plan", json.encode(model.plan()))
     expect run_command("code plan") == model.expected()
+
+    directed = run_command("--directed code plan")
+    expect directed == model.expected(directed.stdout)
   })
+}
+
+// Generated plans are mostly far too small or far too roomy. These have a few narrow doors.
+fn crowded_model(seed: Int) -> Model {
+  var rng = random.new(u64(seed)), doors = List<Door>()
+  for _ in 0..9 + rng.below(4) {
+    from = rng.below(outside)
+    to = min(from + 1 + rng.below(4), outside)
+    is_narrow = from > 0 and rng.below(3) == 0
+    doors.push(Door {
+      from,
+      to,
+      width: if is_narrow { 1 + rng.below(12) } else { 20 + rng.below(40) },
+    })
+  }
+
+  spaces = arrays.map([12, 12, 8, 4, 4], most => {
+    Space { area: max(rng.below(most) - 1, 0), use: :office, rank: rng.below(outside) }
+  })
+
+  Model { spaces, doors, area_per_person: [1, 1], width_per_person: 3 }
+}
+
+test "directing agrees with the model in plans that have a few narrow doors" with scenarios {
+  set_time_limit(120s)
+  var reports = List<Text>()
+  scenarios.run(main.main, autostart: false, () => {
+    for seed in 0..1000 {
+      model = crowded_model(seed)
+      write_file("code", json.encode(model.code()))
+      write_file("plan", json.encode(model.plan()))
+      directed = run_command("code plan --directed")
+      expect directed == model.expected(directed.stdout)
+      expect run_command("--directed code plan") == directed
+      reports.push(directed.stdout)
+    }
+  })
+
+  // The plans reach each kind of outcome, including two bottlenecks in one case.
+  for words in ["Result: pass\n", "Result: pass if directed", "Directed: ", "Bottleneck: "] {
+    expect reports.count(report => report.contains(words)) >= 5
+  }
+
+  cases =
+    reports.flat_map(report => report.split_text("\n\n").map(case => case.count("Bottleneck: ")))
+  expect cases.any(bottlenecks => bottlenecks >= 2)
 }
 
 test "a plan is refused exactly when it has no rooms or a door leads back to itself" (
