@@ -81,36 +81,63 @@ fn Search.net_cost(self, move: Move) -> Int? {
   if room > 0 { cost - (@prices[move.from] - @prices[move.to]) } else { none }
 }
 
-// Finds the cheapest path from a surplus to each space, by Dijkstra's method, and raises the prices
-// so that those paths have no net cost. Returns the fewest moves in such a path, if there is one.
+// A path's net cost, and then its depth, which is how many moves it has.
+type Distance = (Int, Int)
+
+// The spaces that are waiting to be explored. Most are reached by a move that has no net cost, and
+// those arrive in order, so they can skip the heap.
+type Frontier {
+  in_order: Deque<(Distance, Size)> = Deque(),
+  others: Heap<(Distance, Size)> = Heap(),
+}
+
+fn Frontier.push(edit self, distance: Distance, space: Size, is_in_order: Bool) {
+  if is_in_order {
+    @in_order.push_back((distance, space))
+  } else {
+    @others.push((distance, space), (a, b) => a.0 < b.0)
+  }
+}
+
+fn Frontier.pop_nearest(edit self) -> (Distance, Size)? {
+  if @in_order.first() is some(next) and not (@others.peek() is some(other) and other.0 < next.0) {
+    @in_order.pop_front()
+  } else {
+    @others.pop((a, b) => a.0 < b.0)
+  }
+}
+
+// Finds the cheapest path from a surplus to each shortage, by Dijkstra's method, and raises the
+// prices so that those paths have no net cost. Returns the depth of each space that it reached.
 fn Search.explore(edit self) -> List<Int?> {
-  var best = List<(Int, Int)?>.filled(@surplus.size, none)  // a net cost, and a number of moves
-  var waiting = Heap<((Int, Int), Size)>()
+  var best = List<Distance?>.filled(@surplus.size, none), waiting = Frontier {}
   for space, people in @surplus {
     if people > 0 {
       best[space] = (0, 0)
-      waiting.push(((0, 0), space), (a, b) => a.0 < b.0)
+      waiting.push((0, 0), space, is_in_order: true)
     }
   }
 
-  var dearest = 0
-  while waiting.pop((a, b) => a.0 < b.0) is some(((cost, depth), space)) {
+  var dearest = 0, shortages_left = @surplus.count(people => people < 0)
+  while shortages_left > 0 and waiting.pop_nearest() is some(((cost, depth), space)) {
     if best[space] != (cost, depth) { continue }
     dearest = cost
+    if @surplus[space] < 0 { shortages_left -= 1 }
+
     for move in @moves_from[space] {
       extra = @net_cost(move) else continue
-      path = (cost + extra, depth + 1)
-      if best[move.to] is some(known) and known <= path { continue }
-      best[move.to] = path
-      waiting.push((path, move.to), (a, b) => a.0 < b.0)
+      distance = (cost + extra, depth + 1)
+      if best[move.to] is some(known) and known <= distance { continue }
+      best[move.to] = distance
+      waiting.push(distance, move.to, is_in_order: extra == 0)
     }
   }
 
-  for space, path in best {
-    if path is some((cost, _)) { @prices[space] += dearest - cost }
+  for space, distance in best {
+    if distance is some((cost, _)) and cost < dearest { @prices[space] += dearest - cost }
   }
 
-  best.map(path => path?.1)
+  best.map(distance => distance?.1)
 }
 
 // Moves people along the paths that `explore` found until none has room, as in Dinic's method.
