@@ -41,6 +41,17 @@ END
 expect_exit 0 code plan
 expect_text out 'At exits: 9223372036854775807 (Front: 4611686018427387904, Back: 4611686018427387903)'
 
+# That many can be directed, or found not to fit.
+cat > gated <<END
+{"rooms": [{"name": "A", "use": "any", "area": $most}], "corridors": ["Passage"],
+ "doors": [{"name": "Front", "from": "A", "to": "outside", "width": $most},
+           {"name": "Side", "from": "A", "to": "Passage", "width": $most},
+           {"name": "Gate", "from": "Passage", "to": "outside", "width": 0.000001}]}
+END
+expect_exit 1 --directed code gated
+expect_text out 'Directed: Front carries 9223372036854775806 instead of 4611686018427387904'
+expect_text out 'Bottleneck: load 9223372036854775807, capacity 1, short by 9223372036854775806'
+
 # One more is refused.
 sed 's/"rooms": \[/&{"name": "B", "use": "any", "area": 0.000001}, /' plan > crowded
 expect_exit 2 code crowded

@@ -1,0 +1,83 @@
+#!/usr/bin/env python3
+"""Runs the built program with --directed on towers of 2,000 rooms and 20 exits, with crowds of any size."""
+
+import json
+import os
+import re
+import subprocess
+from pathlib import Path
+
+ROOMS, EXITS = 2000, 20
+
+
+def tower(floors, scale, north_share, south_share, room_share=2):
+    """Each floor's hall has two stairs, which each take the given share of everyone. Widths are capacities."""
+    loads = {f"Room {number}": scale * (5 + number * 7 % 23) for number in range(ROOMS)}
+    total = sum(loads.values())
+    routes = [(room, f"Hall {at % floors}", load * room_share) for at, (room, load) in enumerate(loads.items())]
+    corridors = ["Lobby"]
+    for floor in range(floors):
+        corridors.append(f"Hall {floor}")
+        for side, share in (("North", north_share), ("South", south_share)):
+            stair = f"{side} {floor}"
+            corridors.append(stair)
+            routes += [(f"Hall {floor}", stair, total), (stair, f"{side} {floor - 1}" if floor else "Lobby", total * share)]
+    routes += [("Lobby", "outside", total // 10 + number) for number in range(EXITS)]
+    return loads, corridors, [(start, end, int(width)) for start, end, width in routes]
+
+
+def run(loads, corridors, routes):
+    """Returns the exit code, each door's count with every exit open, and the report's cases."""
+    Path("code").write_text(json.dumps({"area_per_person": {"any": 1}, "width_per_person": 1}))
+    plan = {
+        "rooms": [{"name": name, "use": "any", "area": load} for name, load in loads.items()],
+        "corridors": corridors,
+        "doors": [{"name": f"D{at}", "from": start, "to": end, "width": width} for at, (start, end, width) in enumerate(routes)],
+    }
+    Path("plan").write_text(json.dumps(plan))
+
+    # This is processor time, since other scripts run alongside.
+    before = os.times().children_user
+    ran = subprocess.run([os.environ["PROGRAM"], "--directed", "code", "plan"], capture_output=True, text=True)
+    assert os.times().children_user - before < 20
+    assert "\nResult: " in ran.stdout, ran.stderr
+
+    _, table, *cases, _, _ = ran.stdout.split("\n\n")
+    rows = [re.split(r"  +", row) for row in table.splitlines()[2:]]
+    assert len(cases) == 1 + EXITS and all(f"  At exits: {sum(loads.values())} (" in case for case in cases)
+    return ran.returncode, {row[0]: int(row[7]) for row in rows}, cases
+
+
+def check_directed(loads, corridors, routes):
+    code, counts, cases = run(loads, corridors, routes)
+    assert code == 0 and all(case.splitlines()[0].endswith(": pass if directed") for case in cases)
+
+    inside = {**dict.fromkeys([*corridors, "outside"], 0), **loads}
+    for at, (start, end, width) in enumerate(routes):
+        assert counts[f"D{at}"] <= width
+        inside[start] -= counts[f"D{at}"]
+        inside[end] += counts[f"D{at}"]
+    assert inside.pop("outside") == sum(loads.values()) and not any(inside.values())
+
+
+def check_too_small(loads, corridors, routes, bottlenecks, shortfall):
+    code, _, cases = run(loads, corridors, routes)
+    for case in cases:
+        short_by = [int(people) for people in re.findall(r"short by (\d+)", case)]
+        assert code == 1 and len(short_by) == bottlenecks and sum(short_by) == shortfall
+
+
+for scale in (1, 10**8):
+    check_directed(*tower(100, scale, north_share=0.02, south_share=1))
+
+    # The two lowest flights are the bottleneck.
+    loads, corridors, routes = tower(100, scale, north_share=0.45, south_share=0.5)
+    flights = sum(width for _, end, width in routes if end == "Lobby")
+    check_too_small(loads, corridors, routes, 1, sum(loads.values()) - flights)
+
+    # Each room is its own bottleneck.
+    loads, corridors, routes = tower(100, scale, north_share=1, south_share=1, room_share=0.5)
+    check_too_small(loads, corridors, routes, ROOMS, sum(load - load // 2 for load in loads.values()))
+
+# The search takes a round for each floor, so a tall tower is the hardest.
+check_directed(*tower(250, 10**8, north_share=0.02, south_share=1))
