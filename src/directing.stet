@@ -6,11 +6,17 @@ import ./evacuation { Evacuation }
 import ./older { People }
 import ./rerouting
 import ./routes
+import ./sharings
 
 pub type Outcome = directed(Evacuation) | too_small(List<Bottleneck>)
 
 // Returns the sharing that fits and changes least, or else the reasons that none fits.
 pub fn find(site: Building, loads: [People], is_open: [Bool], by_width: Evacuation) -> Outcome {
+  proved require sharings.is_sharing(by_width, site, loads, is_open)
+
+  // **Directing never loses or invents anyone, overloads a door or uses one that's closed.**
+  claim if result is :directed(flow) { sharings.is_fitting_sharing(flow, site, loads, is_open) }
+
   is_usable = usable_doors(site, is_open)
   limits = door_limits(site, is_usable)
   (through, prices) = match rerouting.propose(site, limits, by_width.through) {
@@ -29,6 +35,9 @@ pub fn find(site: Building, loads: [People], is_open: [Bool], by_width: Evacuati
 
 // Whether no door carries more than its capacity.
 pub fn has_room(site: Building, flow: Evacuation) -> Bool {
+  require flow.through.size == site.doors.size
+  claim result == sharings.fits(flow, site)
+
   for at, door in site.doors {
     if flow.through[at] > site.capacity(door) { return false }
   }
@@ -37,11 +46,20 @@ pub fn has_room(site: Building, flow: Evacuation) -> Bool {
 }
 
 fn usable_doors(site: Building, is_open: [Bool]) -> List<Bool> {
+  claim result.size == site.doors.size
+  claim every door, flag in result { flag == evacuation.is_usable(site, is_open, door) }
+
   has_route = routes.spaces_leading_to(site, is_open, site.outside())
   List.filled_by(site.doors.size, at => is_open[at] and has_route[site.doors[at].to])
 }
 
 fn door_limits(site: Building, is_usable: [Bool]) -> List<People> {
+  require is_usable.size == site.doors.size
+  claim result.size == site.doors.size
+  claim every at, door in site.doors {
+    result[at] == if is_usable[at] { door.width.units / site.width_per_person.units } else { 0 }
+  }
+
   List.filled_by(site.doors.size, at => if is_usable[at] {
     site.capacity(site.doors[at])
   } else {
@@ -59,6 +77,13 @@ fn is_best(
   through: [People],
   prices: [Int],
 ) -> Bool {
+  require limits.size == site.doors.size
+    and by_width.size == limits.size
+    and through.size == limits.size
+  claim if result {
+    every door, count in through { count <= limits[door] }
+  }
+
   if prices.size != site.outside() + 1 { return false }
   for at, door in site.doors {
     fall = prices[door.from] - prices[door.to]

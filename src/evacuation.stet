@@ -141,9 +141,17 @@ pub fn evacuate(site: Building, loads: [People], is_open: [Bool]) -> Evacuation 
 // Sends the given number of people through each door. Panics if a space has too few to send.
 pub fn follow(site: Building, loads: [People], counts: [People]) -> Evacuation {
   require loads.size == site.spaces.size and counts.size == site.doors.size
+  claim accounts_for(result, site, loads) and result.through == counts
 
   var progress = Evacuation { through: List.filled(site.doors.size, 0), remaining: copy loads }
-  for door, people in counts { progress.pass(site, door, people) }
+  for door, people in counts {
+    invariant accounts_for(progress, site, loads)
+    invariant every at, count in progress.through {
+      count == if at < door { counts[at] } else { 0 }
+    }
+
+    progress.pass(site, door, people)
+  }
 
   progress
 }

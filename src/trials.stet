@@ -6,6 +6,7 @@ import ./evacuation { Evacuation }
 import ./older { People, Survey }
 import ./overloads { Overload }
 import ./routes
+import ./sharings
 
 pub data Trial {
   closed: Size?,  // the exit that's unavailable, if any
@@ -36,8 +37,19 @@ pub fn Trial.run(
       }
   }
 
-  // **Nobody is directed without the option.**
-  claim may_direct or not result.is_directed()
+  // **Without the option, nobody is directed and no bottleneck is named.** Nor with it, if the
+  // split by width fits.
+  spec by_width = evacuation.evacuate(site, loads, open_doors(site, closed))
+  claim if not may_direct or sharings.fits(by_width, site) {
+    not result.is_directed() and result.bottlenecks.is_empty()
+  }
+
+  // **Directing never overloads a door,** and the counts that it replaces are those by width.
+  claim if result.instead_of is some(counts) {
+    sharings.fits(result.flow, site)
+      and result.bottlenecks.is_empty()
+      and counts == by_width.through
+  }
 
   // Otherwise **each crowd divides by width** between the doors that still lead out.
   claim result.is_directed() or every space in 0..loads.size {
