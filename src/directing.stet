@@ -17,6 +17,11 @@ pub fn find(site: Building, loads: [People], is_open: [Bool], by_width: Evacuati
   // **Directing never loses or invents anyone, overloads a door or uses one that's closed.**
   claim if result is :directed(flow) { sharings.is_fitting_sharing(flow, site, loads, is_open) }
 
+  // **No sharing that fits changes less.**
+  claim if result is :directed(flow) {
+    sharings.changes_least(flow.through, by_width.through, site, loads, is_open)
+  }
+
   is_usable = usable_doors(site, is_open)
   limits = door_limits(site, is_usable)
   (through, prices) = match rerouting.propose(site, limits, by_width.through) {
@@ -28,6 +33,16 @@ pub fn find(site: Building, loads: [People], is_open: [Bool], by_width: Evacuati
   if flow.remaining != by_width.remaining
       or not is_best(site, limits, by_width.through, through, prices) {
     panic("the search proposed counts that lose someone, don't fit or change too much")
+  }
+
+  prove every other: Evacuation {
+    if sharings.is_fitting_sharing(other, site, loads, is_open) {
+      sharings.change(flow.through, by_width.through)
+        <= sharings.change(other.through, by_width.through)
+    }
+  } by {
+    sharings.all_earn_the_same(flow, other, site, loads, is_open, prices)
+    best_changes_least(site, limits, by_width.through, flow.through, other.through, prices)
   }
 
   :directed(flow)
@@ -84,6 +99,10 @@ fn is_best(
     every door, count in through { count <= limits[door] }
   }
 
+  claim if result {
+    is_best_at_each_door(site, limits, by_width, through, prices)
+  }
+
   if prices.size != site.outside() + 1 { return false }
   for at, door in site.doors {
     fall = prices[door.from] - prices[door.to]
@@ -93,8 +112,54 @@ fn is_best(
   true
 }
 
+spec fn is_best_at_each_door(
+  site: Building,
+  limits: [People],
+  by_width: [People],
+  through: [People],
+  prices: [Int],
+) -> Bool {
+  prices.size == site.spaces.size + 1
+    and limits.size == site.doors.size
+    and by_width.size == limits.size
+    and through.size == limits.size
+    and every at, door in site.doors {
+      none_does_better(through[at], limits[at], by_width[at], prices[door.from] - prices[door.to])
+    }
+}
+
+spec fn none_does_better(count: Int, limit: Int, by_width: Int, fall: Int) -> Bool {
+  every other in 0..=limit {
+    (count - by_width).abs() - count * fall <= (other - by_width).abs() - other * fall
+  }
+}
+
+proof fn best_changes_least(
+  site: Building,
+  limits: [People],
+  by_width: [People],
+  through: [People],
+  others: [People],
+  prices: [Int],
+) {
+  require is_best_at_each_door(site, limits, by_width, through, prices)
+  require others.size == limits.size and every door, count in others { count <= limits[door] }
+  require sharings.earnings(site, through, prices) == sharings.earnings(site, others, prices)
+  claim sharings.change(through, by_width) <= sharings.change(others, by_width)
+
+  sum_le(
+    range_list(0, site.doors.size),
+    at => sharings.change_at(through, by_width, at) - sharings.earned_at(site, through, prices, at),
+    at => sharings.change_at(others, by_width, at) - sharings.earned_at(site, others, prices, at),
+  )
+}
+
 // Whether a count is within its limit, and neither one more person nor one fewer would do better.
 fn is_best_count(count: People, limit: People, by_width: People, fall: Int) -> Bool {
+  claim if result {
+    count <= limit and none_does_better(count, limit, by_width, fall)
+  }
+
   cost_of_next = if count < by_width { -1 } else { 1 }
   cost_of_last = if count > by_width { 1 } else { -1 }
   count <= limit

@@ -51,7 +51,18 @@ pub fn Trial.run(
       and counts == by_width.through
   }
 
-  // Otherwise **each crowd divides by width** between the doors that still lead out.
+  // **No sharing that fits changes less.**
+  claim if result.is_directed() {
+    sharings.changes_least(
+      result.flow.through,
+      by_width.through,
+      site,
+      loads,
+      open_doors(site, closed),
+    )
+  }
+
+  // Unless it's directed, **each crowd divides by width** between the doors that still lead out.
   claim result.is_directed() or every space in 0..loads.size {
     evacuation.divides_by_width(site, open_doors(site, closed), result.flow.through, space)
   }
