@@ -1,7 +1,11 @@
 // The parts of a building that hold more people than the doors out of them can take.
 import graph { Graph }
 import ./building { Building }
+import ./evacuation { Evacuation }
 import ./older { People }
+import ./overloads
+import ./routes
+import ./sharings
 
 // These are positions among a building's spaces and doors, in order.
 pub data Bottleneck {
@@ -11,14 +15,42 @@ pub data Bottleneck {
   capacity: People,
 } where load > capacity
 
+// Whether its spaces have routes, its doors are all the usable ones out of them, and it adds up.
+pub spec fn Bottleneck.is_real(self, site: Building, loads: [People], is_open: [Bool]) -> Bool {
+  overloads.is_in_order(@spaces, site.spaces.size)
+    and overloads.is_in_order(@doors, site.doors.size)
+    and (every space in @spaces { routes.leads_to(site, is_open, space, site.spaces.size) })
+    and (every at, door in site.doors {
+      @doors.has(at)
+        == (evacuation.is_usable(site, is_open, at)
+          and @spaces.has(door.from)
+          and not @spaces.has(door.to))
+    })
+    and @load == @spaces.sum(space => load_of(loads, space))
+    and @capacity == @doors.sum(door => capacity_of(site, door))
+    and @load > @capacity
+}
+
+spec fn load_of(loads: [People], space: Int) -> Int { loads.get(space) else 0 }
+
+spec fn capacity_of(site: Building, at: Int) -> Int {
+  door = site.doors.get(at) else return 0
+  door.width.units / site.width_per_person.units
+}
+
 // Divides the trapped spaces into parts that no door joins, in the order of their first spaces.
 // Those are rooms, since a corridor is only trapped if a trapped space leads into it.
 pub fn among(
   site: Building,
   loads: [People],
-  is_usable: [Bool],
+  is_open: [Bool],
   is_trapped: [Bool],
 ) -> List<Bottleneck> {
+  require loads.size == site.spaces.size and is_open.size == site.doors.size
+  claim result.size > 0 and every found in result { found.is_real(site, loads, is_open) }
+  claim sharings.none_fits(site, loads, is_open)
+
+  has_route = routes.spaces_leading_to(site, is_open, site.outside())
   var joins = List.filled(site.spaces.size, List<Int>())
   for door in site.doors {
     if is_trapped[door.from] and is_trapped[door.to] { joins[door.from].push(door.to) }
@@ -26,12 +58,17 @@ pub fn among(
 
   var found = List<Bottleneck>()
   for part in Graph.of_lists(joins).connected_components().to_lists() {
-    if is_trapped[part[0]] {
-      found.push(Bottleneck.new(site, loads, is_usable, part.map(space => Size(space))))
-    }
+    invariant every earlier in found { earlier.is_real(site, loads, is_open) }
+
+    if not is_trapped[part[0]] { continue }
+    found.push(Bottleneck.new(site, loads, is_open, has_route, part.map(space => Size(space))))
   }
 
   if found.is_empty() { panic("the search found neither a sharing nor a bottleneck") }
+  prove every flow: Evacuation { not sharings.is_fitting_sharing(flow, site, loads, is_open) } by {
+    rules_out(found[0], flow, site, loads, is_open)
+  }
+
   found
 }
 
@@ -39,10 +76,22 @@ pub fn among(
 fn Bottleneck.new(
   site: Building,
   loads: [People],
-  is_usable: [Bool],
+  is_open: [Bool],
+  has_route: [Bool],
   spaces: [Size],
 ) -> Bottleneck {
-  doors = doors_out_of(site, is_usable, spaces)
+  require loads.size == site.spaces.size
+    and is_open.size == site.doors.size
+    and has_route.size == loads.size + 1
+  require every i in 1..spaces.size { spaces[i - 1] < spaces[i] }
+  require every space in spaces { space < loads.size and has_route[space] }
+  proved require every space, flag in has_route {
+    flag == routes.leads_to(site, is_open, space, site.spaces.size)
+  }
+
+  claim result.is_real(site, loads, is_open)
+
+  doors = doors_out_of(site, is_open, has_route, spaces)
   Bottleneck {
     spaces,
     doors,
@@ -52,15 +101,90 @@ fn Bottleneck.new(
 }
 
 // Looks only at these spaces' own doors, since a plan can have as many bottlenecks as rooms.
-fn doors_out_of(site: Building, is_usable: [Bool], spaces: [Size]) -> List<Size> {
+fn doors_out_of(site: Building, is_open: [Bool], has_route: [Bool], spaces: [Size]) -> List<Size> {
+  require is_open.size == site.doors.size and has_route.size == site.spaces.size + 1
+  proved require overloads.is_in_order(spaces, site.spaces.size)
+  claim overloads.is_in_order(result, site.doors.size)
+  claim every at, door in site.doors {
+    result.has(at)
+      == (is_open[at] and has_route[door.to] and spaces.has(door.from) and not spaces.has(door.to))
+  }
+
   inside = Set.of(spaces)
   var doors = List<Size>()
-  for space in spaces {
-    (first, end) = site.doors_from(space)
-    for door in first..end {
-      if is_usable[door] and not inside.has(site.doors[door].to) { doors.push(door) }
+  for done, space in spaces {
+    invariant overloads.is_in_order(doors, site.doors.size)
+    invariant every at, door in site.doors {
+      doors.has(at)
+        == (is_open[at]
+          and has_route[door.to]
+          and spaces[..done].has(door.from)
+          and not spaces.has(door.to))
     }
+
+    ways = evacuation.ways_out(site, space, is_open, has_route)
+    leading_out = ways.filter(door => not inside.has(site.doors[door].to))
+    prove overloads.is_in_order(leading_out, site.doors.size)
+    prove every earlier in doors { site.doors[earlier].from < space }
+    prove every earlier in doors {
+      every later in leading_out { earlier < later }
+    }
+
+    doors += leading_out
   }
 
   doors
+}
+
+// **No sharing fits a building that has a bottleneck.** If its spaces have a price of 1 and the
+// rest have 0, any sharing earns its load, but can't earn more than its capacity without
+// overloading.
+pub proof fn rules_out(
+  bottleneck: Bottleneck,
+  flow: Evacuation,
+  site: Building,
+  loads: [People],
+  is_open: [Bool],
+) {
+  require bottleneck.is_real(site, loads, is_open)
+  claim not sharings.is_fitting_sharing(flow, site, loads, is_open)
+
+  if not sharings.is_fitting_sharing(flow, site, loads, is_open) { return }
+  prices = range_list(0, site.spaces.size + 1)
+    .map(space => if bottleneck.spaces.has(space) { 1 } else { 0 })
+  prove sharings.earnings(site, flow.through, prices) == bottleneck.load by {
+    sharings.earnings_by_space(site, flow.through, prices)
+    sum_over_positions(bottleneck.spaces, prices.size, space => load_of(loads, space))
+    sum_same(
+      range_list(0, prices.size),
+      space => sharings.price(prices, space) * sharings.net_leaving(site, flow.through, space),
+      space => if bottleneck.spaces.has(space) { load_of(loads, space) } else { 0 },
+    )
+  }
+
+  prove sharings.earnings(site, flow.through, prices) <= bottleneck.capacity by {
+    sum_over_positions(bottleneck.doors, site.doors.size, door => capacity_of(site, door))
+    sum_le(
+      range_list(0, site.doors.size),
+      door => sharings.earned_at(site, flow.through, prices, door),
+      door => if bottleneck.doors.has(door) { capacity_of(site, door) } else { 0 },
+    )
+  }
+}
+
+proof fn sum_over_positions(positions: [Size], size: Size, f: fn(Int) -> Int) {
+  require overloads.is_in_order(positions, size)
+  decreases size
+  claim positions.sum(at => f(at))
+    == range_list(0, size).sum(at => if positions.has(at) { f(at) } else { 0 })
+
+  if size == 0 { return }
+  earlier = if positions.last() == size - 1 { positions[..positions.size - 1] } else { positions }
+  prove every at in 0..size - 1 { earlier.has(at) == positions.has(at) }
+  sum_over_positions(earlier, size - 1, f)
+  sum_same(
+    range_list(0, size - 1),
+    at => if earlier.has(at) { f(at) } else { 0 },
+    at => if positions.has(at) { f(at) } else { 0 },
+  )
 }

@@ -12,8 +12,8 @@ test "spaces stay together if a door joins them, but not if they only share a wa
       ("Lobby", "outside", 99),
     ],
   )
-  is_usable = [true, true, true, true, false, true]
-  expect among(site, [30, 20, 10, 0, 0], is_usable, [true, true, true, true, false, false]) == [
+  is_open = [true, true, true, true, false, true]
+  expect among(site, [30, 20, 10, 0, 0], is_open, [true, true, true, true, false, false]) == [
     Bottleneck { spaces: [0, 2, 3], doors: [3], load: 40, capacity: 7 },
     Bottleneck { spaces: [1], doors: [1], load: 20, capacity: 5 },
   ]

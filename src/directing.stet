@@ -22,11 +22,17 @@ pub fn find(site: Building, loads: [People], is_open: [Bool], by_width: Evacuati
     sharings.changes_least(flow.through, by_width.through, site, loads, is_open)
   }
 
-  is_usable = usable_doors(site, is_open)
-  limits = door_limits(site, is_usable)
+  // Otherwise **no sharing fits,** and each bottleneck holds more people than its doors can take.
+  claim if result is :too_small(found) {
+    sharings.none_fits(site, loads, is_open)
+      and found.size > 0
+      and every bottleneck in found { bottleneck.is_real(site, loads, is_open) }
+  }
+
+  limits = door_limits(site, is_open)
   (through, prices) = match rerouting.propose(site, limits, by_width.through) {
     :counts(counts, final_prices) => (counts, final_prices)
-    :trapped(is_trapped) => return :too_small(bottlenecks.among(site, loads, is_usable, is_trapped))
+    :trapped(is_trapped) => return :too_small(bottlenecks.among(site, loads, is_open, is_trapped))
   }
 
   flow = evacuation.follow(site, loads, through)
@@ -60,25 +66,22 @@ pub fn has_room(site: Building, flow: Evacuation) -> Bool {
   true
 }
 
-fn usable_doors(site: Building, is_open: [Bool]) -> List<Bool> {
-  claim result.size == site.doors.size
-  claim every door, flag in result { flag == evacuation.is_usable(site, is_open, door) }
-
-  has_route = routes.spaces_leading_to(site, is_open, site.outside())
-  List.filled_by(site.doors.size, at => is_open[at] and has_route[site.doors[at].to])
-}
-
-fn door_limits(site: Building, is_usable: [Bool]) -> List<People> {
-  require is_usable.size == site.doors.size
+// Returns each door's capacity, or 0 if it's closed or has no route beyond it.
+fn door_limits(site: Building, is_open: [Bool]) -> List<People> {
   claim result.size == site.doors.size
   claim every at, door in site.doors {
-    result[at] == if is_usable[at] { door.width.units / site.width_per_person.units } else { 0 }
+    result[at]
+      == if evacuation.is_usable(site, is_open, at) {
+        door.width.units / site.width_per_person.units
+      } else {
+        0
+      }
   }
 
-  List.filled_by(site.doors.size, at => if is_usable[at] {
-    site.capacity(site.doors[at])
-  } else {
-    0
+  has_route = routes.spaces_leading_to(site, is_open, site.outside())
+  List.filled_by(site.doors.size, at => {
+    door = site.doors[at]
+    if is_open[at] and has_route[door.to] { site.capacity(door) } else { 0 }
   })
 }
 

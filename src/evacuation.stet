@@ -157,7 +157,7 @@ pub fn follow(site: Building, loads: [People], counts: [People]) -> Evacuation {
 }
 
 // Nobody takes a door that's closed, or one that has no route beyond it.
-fn ways_out(site: Building, space: Size, is_open: [Bool], has_route: [Bool]) -> List<Size> {
+pub fn ways_out(site: Building, space: Size, is_open: [Bool], has_route: [Bool]) -> List<Size> {
   require is_open.size == site.doors.size and has_route.size == site.spaces.size + 1
   claim every door in result {
     door < site.doors.size

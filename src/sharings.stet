@@ -31,13 +31,17 @@ pub spec fn is_fitting_sharing(
   is_sharing(flow, site, loads, is_open) and fits(flow, site)
 }
 
+pub spec fn none_fits(site: Building, loads: [People], is_open: [Bool]) -> Bool {
+  every flow: Evacuation { not is_fitting_sharing(flow, site, loads, is_open) }
+}
+
 // What everyone earns together, if passing through a door earns the fall in price across it.
 // There's a price for each space, and one for the outside.
 pub spec fn earnings(site: Building, through: [People], prices: [Int]) -> Int {
   range_list(0, site.doors.size).sum(at => earned_at(site, through, prices, at))
 }
 
-spec fn price(prices: [Int], space: Int) -> Int { prices.get(space) else 0 }
+pub spec fn price(prices: [Int], space: Int) -> Int { prices.get(space) else 0 }
 
 pub spec fn earned_at(site: Building, through: [People], prices: [Int], at: Int) -> Int {
   door = site.doors.get(at) else return 0

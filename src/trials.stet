@@ -62,6 +62,16 @@ pub fn Trial.run(
     )
   }
 
+  // **With the option, a door is overloaded only if no sharing fits.** Then a bottleneck is named.
+  claim if may_direct and result.overloads.size > 0 {
+    sharings.none_fits(site, loads, open_doors(site, closed)) and result.bottlenecks.size > 0
+  }
+
+  // **Each bottleneck holds more people than its doors can take.**
+  claim every bottleneck in result.bottlenecks {
+    bottleneck.is_real(site, loads, open_doors(site, closed))
+  }
+
   // Unless it's directed, **each crowd divides by width** between the doors that still lead out.
   claim result.is_directed() or every space in 0..loads.size {
     evacuation.divides_by_width(site, open_doors(site, closed), result.flow.through, space)
