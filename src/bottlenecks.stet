@@ -58,8 +58,6 @@ pub fn among(
 
   var found = List<Bottleneck>()
   for part in Graph.of_lists(joins).connected_components().to_lists() {
-    invariant every earlier in found { earlier.is_real(site, loads, is_open) }
-
     if not is_trapped[part[0]] { continue }
     found.push(Bottleneck.new(site, loads, is_open, has_route, part.map(space => Size(space))))
   }
@@ -180,7 +178,6 @@ proof fn sum_over_positions(positions: [Size], size: Size, f: fn(Int) -> Int) {
 
   if size == 0 { return }
   earlier = if positions.last() == size - 1 { positions[..positions.size - 1] } else { positions }
-  prove every at in 0..size - 1 { earlier.has(at) == positions.has(at) }
   sum_over_positions(earlier, size - 1, f)
   sum_same(
     range_list(0, size - 1),

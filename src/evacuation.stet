@@ -145,7 +145,6 @@ pub fn follow(site: Building, loads: [People], counts: [People]) -> Evacuation {
 
   var progress = Evacuation { through: List.filled(site.doors.size, 0), remaining: copy loads }
   for door, people in counts {
-    invariant accounts_for(progress, site, loads)
     invariant every at, count in progress.through {
       count == if at < door { counts[at] } else { 0 }
     }

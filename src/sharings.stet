@@ -144,8 +144,6 @@ pub proof fn all_earn_the_same(
   claim earnings(site, flow.through, prices) == earnings(site, other.through, prices)
 
   prove flow.remaining == other.remaining
-  prove evacuation.leaving(site, flow.through, site.spaces.size) == 0
-  prove evacuation.leaving(site, other.through, site.spaces.size) == 0
   prove every space in 0..prices.size {
     net_leaving(site, flow.through, space) == net_leaving(site, other.through, space)
   }
