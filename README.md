@@ -28,11 +28,40 @@ The exit code is 0 if the building passes. It's 1 if a door is overloaded or any
 even if that's only with an exit unavailable. It's 2 if the check couldn't be made, and standard
 error says why.
 
+## Too small, or only in need of directing?
+Add `--directed`, before or after the two files. In each case where the split by width overloads a
+door, it looks for another way to share out the crowds along your routes.
+
+    tmp/main --directed example/code.json example/centre.json
+
+If any sharing fits, the report uses the one that changes the doors' counts least, and lists the
+changes. The case still fails if anyone has no route.
+
+    With every exit open: pass if directed
+      At exits: 327 (Stage exit: 107, Main exit: 220)
+      No route: 0
+      Directed: Hall door carries 133 instead of 150
+      Directed: Stage exit carries 107 instead of 90
+      Directed: Main exit carries 220 instead of 237
+
+If none fits, the report keeps the split by width, and adds where the building is too small. These
+rooms hold more people than these doors can take, however they're directed.
+
+      Bottleneck: load 327, capacity 220, short by 107
+        Rooms: Hall, Class 1, Class 2, Office
+        Doors: Main exit
+
+If no case fails, the exit code is 0, and the last line names any that needed directing.
+
 ## What a verdict means
 - **People don't look ahead.** A crowd divides by width between the doors that still lead to an open
   exit, even if there's a narrow door further on. So a hall that passes with two wide exits can fail
-  once you add a third route with a narrow gate. A fail doesn't show that no other way of sharing
-  out the crowd would fit.
+  once you add a third route with a narrow gate. Without `--directed`, a fail doesn't show that no
+  other way of sharing out the crowd would fit.
+- **`pass if directed` relies on signs or stewards.** Left to themselves, the crowds would overload a
+  door. Each unavailable exit may need different directions, and the exit code is 0 all the same.
+- **Widening one bottleneck may uncover another,** further along the route or before it. So run the
+  check again after each change.
 - **Losing an exit earns no allowance.** The other doors have to carry everyone, at the same width
   per person. If your code asks for less, such as half of the capacity, a building can fail here and
   still meet it.
@@ -93,13 +122,25 @@ For any building and any loads, with every exit open or with one unavailable:
   starts in a space or enters it either leaves by one of its doors or is counted as having no route.
 - The people with no route are exactly those whose own room has none, and nobody leaves by the
   unavailable exit.
-- Each crowd divides between all the doors that still lead to an open exit, and takes no others. It
-  divides by their widths, exactly as NOTES.md says, even in a tie. If those doors together have
-  room for it, none of them is overloaded.
+- A crowd only takes doors that still lead to an open exit. Unless the case is directed, it divides
+  between all of them by their widths, exactly as NOTES.md says, even in a tie. If those doors
+  together have room for it, none of them is overloaded.
 - The doors that are found to be overloaded are exactly those that are too narrow for their count,
   once each. Each has at least one room feeding it, and the rooms are exactly the occupied ones from
   which doors in use lead there, once each.
 - That case passes exactly when no door is overloaded and every occupied room has a route.
+
+All of that holds with `--directed` too, so directing never loses or invents anyone, or uses an
+unavailable exit. Also:
+- Without the option, or if the split by width fits, nobody is directed and no bottleneck is named.
+- Directed counts overload no door, and no sharing that fits changes less.
+- With the option, a door is found to be overloaded only if no sharing fits. Then there's at least
+  one bottleneck.
+- A bottleneck's doors are exactly those that lead out of its spaces toward an open exit. Its load
+  and its capacity are their true totals, and the load is the greater.
+
+The search for a sharing or a bottleneck isn't proved. The last three rest on checks of its answer,
+which are made on every call, and a wrong answer would crash the command.
 
 For a run whose arguments are accepted:
 - The exit code is 0 if the building passes with every exit open and with each one unavailable, and
@@ -115,16 +156,26 @@ exit with 101, or with 102 if it ran out of memory.
 
 **Checked on every run:** that no name begins or ends with a space, that no route is circular, and
 that Python gave one answer for each room and door, with no negative load and a total that's above 0
-and can be counted.
+and can be counted. With `--directed`, also that the search's counts keep everyone, fit and change
+least, or else that it found a bottleneck and each one really is too full.
 
 **Only tested:**
 - The Python module, its loads and its verdicts, and that the exit code is 2 if it crashes.
 - Reading the files, that a valid plan is accepted, and the reason given for refusing one.
 - Which characters count as spaces.
 - The order in which rooms and doors are listed.
-- All of the printed report, including the table of the two verdicts and which doors are *cleared*.
+- That the search always ends with an answer that passes its checks, and the same one each time.
+- That the bottlenecks are the smallest set with the greatest shortfall, and how that's divided.
+- All of the printed report, including the table of the two verdicts, which doors are *cleared*,
+  and which cases are said to pass if directed.
 
 One test compares the whole report and the exit code with those of a slow model, in which people
 walk out one at a time. It varies the factors, the routes and the plan's order, in plans of five
-spaces and up to twelve doors. Scripts run a tower of 10,000 rooms and 20 exits, which takes about
-two seconds, and check that large plans stay quick when every door is overloaded.
+spaces and up to twelve doors. For `--directed`, the model finds the least change one person at a
+time, and tries every set of spaces for the bottlenecks. Scripts run a tower of 10,000 rooms and 20
+exits, which takes about two seconds, and check that large plans stay quick when every door is
+overloaded.
+
+Another script directs towers of 2,000 rooms and 20 exits, with up to three trillion people. With 100
+floors that takes under a second. The time grows with the length of the routes and not with the
+crowd, so the same rooms on 500 floors can take 7 seconds, and on 2,000 floors 20.
