@@ -1,5 +1,4 @@
 // Compares the command with a slow model, in which people walk out of the plan one at a time.
-import arrays
 import json
 import random
 import unicode
@@ -426,9 +425,11 @@ fn crowded_model(seed: Int) -> Model {
     })
   }
 
-  spaces = arrays.map([12, 12, 8, 4, 4], most => {
-    Space { area: max(rng.below(most) - 1, 0), use: :office, rank: rng.below(outside) }
-  })
+  var spaces = [Space { area: 0, use: :office, rank: 0 }; 5]
+  for at, most in [12, 12, 8, 4, 4] {
+    spaces[at].area = max(rng.below(most) - 1, 0)
+    spaces[at].rank = rng.below(outside)
+  }
 
   Model { spaces, doors, area_per_person: [1, 1], width_per_person: 3 }
 }
