@@ -139,8 +139,9 @@ unavailable exit. Also:
 - A bottleneck's doors are exactly those that lead out of its spaces toward an open exit. Its load
   and its capacity are their true totals, and the load is the greater.
 
-The search for a sharing or a bottleneck isn't proved. The last three rest on checks of its answer,
-which are made on every call, and a wrong answer would crash the command.
+The search for a sharing or a bottleneck isn't proved. All that's said here of directed counts and
+bottlenecks rests on checks of its answer, which are made on every call. A wrong answer would crash
+the command.
 
 For a run whose arguments are accepted:
 - The exit code is 0 if the building passes with every exit open and with each one unavailable, and
