@@ -1,5 +1,14 @@
 # Notes
 
+## Open question
+**May rounding overload a stair while the door beside it has room?** The stairs ticket says that
+crowds divide by width just as before, and rule 3 says that it may not. They clash only over the
+people left over by rounding, and there rule 3 is kept. Take a stair of 1200 at 7.6 (capacity 157)
+beside a door of 800 at 5 (capacity 160):
+- Of 263 people, the stair's share is 157.8. It takes 157 and passes, where width alone gives it 158.
+- Of 300, its share is 180. It takes 180 and fails, though the two together have room for 317. That's
+  the ticket's split by width and not rounding, and `--directed` finds the sharing that fits.
+
 ## Rules that must always hold
 1. Every occupant is counted at exactly one final exit, or is reported as having no route. Nobody is
    said to have no route while they have one, and nobody leaves by an unavailable exit.
@@ -17,6 +26,8 @@
 10. Directing never loses or invents anyone, never overloads a door, and never uses an unavailable
     exit.
 11. Without `--directed`, nobody is directed and no bottleneck is named.
+12. A stair never passes for more people than the stair factor allows, directed or not.
+13. Stairs change nothing in a plan that has none, whether or not the code has a stair factor.
 
 ## Other rules
 - The older check tests each door against the whole load of the room that it leaves, as if it were
@@ -24,10 +35,12 @@
 - Unless it's directed, a crowd divides by width among the doors that still lead to an open exit,
   without looking ahead.
 - Final exits are made unavailable one at a time, and inner doors aren't.
-- With an exit unavailable, the other doors carry everyone at the same width per person.
+- With an exit unavailable, the other doors carry everyone, each at its usual width per person.
 - Nobody walks a route backwards. People who have no declared route left are reported as having none.
 - After each door gets its share rounded down, the people left over go one at a time to the door that
   would then be least crowded for its width. In a tie, that's the one that's first in the plan.
+  But if the doors together have room for the crowd, they skip any that's exactly full. That only
+  changes a count where a stair and an ordinary door lead out of the same space.
 - Crowds mix where they meet. So if a room's people reach a corridor, that room is named as feeding
   every door in use beyond it, even if it holds only one person.
 - The older verdict on a door is the same whichever exit is unavailable. It always passes a
@@ -50,6 +63,17 @@
   and the reason says where in the plan the name is.
 - Areas, widths and factors are above 0, with at most six decimal places. One with more is refused
   and never rounded. So is a file with an unknown or repeated field, or a use that has no factor.
+
+### Stairs
+- A stair is a door with `"stair": true`, and may be a final exit. Its capacity is its width divided
+  by `stair_width_per_person`, rounded down, wherever the new check uses a capacity.
+- Crowds divide between stairs and doors by width, and not by capacity.
+- The older check tests a stair as it does any door, at `width_per_person`.
+- The stair factor may be less than `width_per_person`. Neither it nor `stair` may be `null`.
+- A plan with a stair is refused if the code has no stair factor, even if nobody would take that
+  stair. The reason names the first stair in the plan.
+- If there are stairs, a line straight after the table of doors gives the factor, and names them in
+  the table's order.
 
 ### With `--directed`
 - Each case is worked out afresh: with every exit open, and with each one unavailable.
