@@ -9,7 +9,13 @@ pub data Room { use: Text, area: Measure, area_per_person: Measure }
 pub data Space { name: Text, room: Room? }  // A space that isn't a room is a corridor.
 
 // `from` and `to` are positions among a building's spaces. One past the last is the outside.
-pub data Door { name: Text, from: Size, to: Size, width: Measure }
+pub data Door {
+  name: Text,
+  from: Size,
+  to: Size,
+  width: Measure,
+  stair_factor: Measure?,  // the width per person, if it's a stair
+}
 
 // Every door leads to a later space, so no route can be circular. The doors are in the order of the
 // spaces that they leave.
@@ -29,6 +35,7 @@ pub type Refusal =
   | repeated_door(name: Text)
   | unknown_use(room: Text, use: Text)
   | unknown_space(door: Text, space: Text)
+  | no_stair_factor(stair: Text)
   | circular_route(spaces: List<Text>)
 
 pub fn Refusal.message(self) -> Text {
@@ -39,6 +46,7 @@ pub fn Refusal.message(self) -> Text {
     :repeated_door(name) => "two doors are named \"{name}\""
     :unknown_use(room, use) => "room \"{room}\": the code has no factor for \"{use}\""
     :unknown_space(door, space) => "door \"{door}\": no room or corridor is named \"{space}\""
+    :no_stair_factor(stair) => "stair \"{stair}\": the code has no stair_width_per_person"
     :circular_route(spaces) => "circular route: {spaces.join(" -> ")} -> {spaces[0]}"
   }
 }
@@ -62,13 +70,20 @@ spec fn name_at(spaces: [Space], at: Int) -> Text {
   if 0 <= at < spaces.size { spaces[at].name } else { inputs.outside }
 }
 
-// A door's name, the names of its ends, and its width.
-spec fn door_as_written(door: Door, spaces: [Space]) -> (Text, Text, Text, Measure) {
-  (door.name, name_at(spaces, door.from), name_at(spaces, door.to), door.width)
+// A door's name, the names of its ends, its width, and its factor if it's a stair.
+spec fn door_as_written(door: Door, spaces: [Space]) -> (Text, Text, Text, Measure, Measure?) {
+  (door.name, name_at(spaces, door.from), name_at(spaces, door.to), door.width, door.stair_factor)
 }
 
-spec fn written_doors(plan: Plan) -> List<(Text, Text, Text, Measure)> {
-  plan.doors.map(door => (door.name, door.from, door.to, door.width))
+spec fn written_doors(plan: Plan, code: Code) -> List<(Text, Text, Text, Measure, Measure?)> {
+  plan.doors.map(door => {
+    stair_factor = if door.stair { code.stair_width_per_person } else { none }
+    (door.name, door.from, door.to, door.width, stair_factor)
+  })
+}
+
+spec fn has_needed_factor(plan: Plan, code: Code) -> Bool {
+  code.stair_width_per_person is not none or every door in plan.doors { not door.stair }
 }
 
 spec fn has_clear_names(spaces: [Space]) -> Bool {
@@ -100,13 +115,17 @@ pub fn Building.new(plan: Plan, code: Code) -> Building {
     is_permutation(result.spaces.map(space => as_written(space)), written_spaces(plan, code))
   }
 
-  // **Every door is kept,** once each, with its own ends and width.
+  // **Every door is kept,** once each, with its own ends and width. Only a stair has the stair
+  // factor.
   claim if succeeds {
     is_permutation(
       result.doors.map(door => door_as_written(door, result.spaces)),
-      written_doors(plan),
+      written_doors(plan, code),
     )
   }
+
+  // **A stair is never taken for an ordinary door** for want of a factor.
+  claim if succeeds { has_needed_factor(plan, code) }
 
   // A name means one place, so a door with the right names joins the right spaces.
   claim if succeeds { has_clear_names(result.spaces) }
@@ -115,9 +134,9 @@ pub fn Building.new(plan: Plan, code: Code) -> Building {
   if plan.rooms.is_empty() { fail Refusal.no_rooms }
 
   declared = declared_spaces(plan, code)
-  turns = listing.turns(route_graph(declared, resolve_doors(plan, declared)), plan.rooms.size)
+  turns = listing.turns(route_graph(declared, resolve_doors(plan, code, declared)), plan.rooms.size)
   spaces = in_turn(declared, turns)
-  doors = resolve_doors(plan, spaces).sorted_by(door => door.from)
+  doors = resolve_doors(plan, code, spaces).sorted_by(door => door.from)
   Building { spaces, doors, width_per_person: code.width_per_person }
 }
 
@@ -172,10 +191,10 @@ fn positions_by_name(spaces: [Space]) -> Map<Text, Size> {
   positions
 }
 
-fn resolve_doors(plan: Plan, spaces: [Space]) -> List<Door> {
-  claim if succeeds { has_clear_names(spaces) }
+fn resolve_doors(plan: Plan, code: Code, spaces: [Space]) -> List<Door> {
+  claim if succeeds { has_clear_names(spaces) and has_needed_factor(plan, code) }
   claim if succeeds {
-    result.map(door => door_as_written(door, spaces)) == written_doors(plan)
+    result.map(door => door_as_written(door, spaces)) == written_doors(plan, code)
   }
 
   claim if succeeds { differ_when_trimmed(plan.doors.map(door => door.name)) }
@@ -199,7 +218,10 @@ fn resolve_doors(plan: Plan, spaces: [Space]) -> List<Door> {
       positions.get(door.to) else fail Refusal.unknown_space(door.name, door.to)
     }
 
-    doors.push(Door { name: door.name, from, to, width: door.width })
+    stair_factor = if door.stair { code.stair_width_per_person } else { none }
+    if door.stair and stair_factor is none { fail Refusal.no_stair_factor(door.name) }
+
+    doors.push(Door { name: door.name, from, to, width: door.width, stair_factor })
   }
 
   doors
@@ -255,11 +277,14 @@ pub fn Building.doors_from(self, space: Size) -> (Size, Size) {
   )
 }
 
+// The width that each person needs at a door, in a Measure's units.
+pub spec fn Building.per_person(self, door: Door) -> Int {
+  if door.stair_factor is some(factor) { factor.units } else { @width_per_person.units }
+}
+
 // The most people that a door is wide enough for.
 pub fn Building.capacity(self, door: Door) -> Int {
-  claim result * @width_per_person.units
-    <= door.width.units
-    < (result + 1) * @width_per_person.units
+  claim result * @per_person(door) <= door.width.units < (result + 1) * @per_person(door)
 
-  door.width.units / @width_per_person.units
+  door.width.units / (door.stair_factor else @width_per_person).units
 }

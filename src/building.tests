@@ -58,3 +58,25 @@ test "a room's use has to be in the code" {
   plan.rooms[0].use = "sauna"
   expect refusal(plan) == `room "A": the code has no factor for "sauna"`
 }
+
+// The plan has the stairs in the opposite order to the building.
+fn plan_with_stairs() -> Plan {
+  var plan = sketch.plan(
+    [("A", 1), ("Loft", 0)],
+    [("A", "outside", 1100), ("Loft", "outside", 1100), ("A", "Loft", 1100)],
+  )
+  plan.doors[1].stair = true
+  plan.doors[2].stair = true
+  plan
+}
+
+test "a stair's capacity is by the stair factor, and another door's isn't" {
+  code = Code { ..sketch.unit_code(), width_per_person: 5, stair_width_per_person: 7.6 }
+  site = Building.new(plan_with_stairs(), code)
+  expect site.doors.map(door => site.capacity(door)) == [220, 144, 144]
+}
+
+test "without a stair factor, the first stair in the plan is named" {
+  expect refusal(plan_with_stairs())
+    == `stair "Loft>outside": the code has no stair_width_per_person`
+}

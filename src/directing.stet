@@ -72,7 +72,7 @@ fn door_limits(site: Building, is_open: [Bool]) -> List<People> {
   claim every at, door in site.doors {
     result[at]
       == if evacuation.is_usable(site, is_open, at) {
-        door.width.units / site.width_per_person.units
+        door.width.units / site.per_person(door)
       } else {
         0
       }

@@ -67,7 +67,7 @@ pub spec fn room_to_leave(site: Building, is_open: [Bool], space: Int) -> Int {
 
 spec fn room_at(site: Building, is_open: [Bool], space: Int, door: Int) -> Int {
   if is_usable(site, is_open, door) and site.doors[door].from == space {
-    site.doors[door].width.units / site.width_per_person.units
+    site.doors[door].width.units / site.per_person(site.doors[door])
   } else {
     0
   }
@@ -91,7 +91,7 @@ pub fn evacuate(site: Building, loads: [People], is_open: [Bool]) -> Evacuation 
 
   // **No door is overloaded while there's room** at the doors beside it.
   claim every at, door in site.doors {
-    result.through[at] <= door.width.units / site.width_per_person.units
+    result.through[at] <= door.width.units / site.per_person(door)
       or leaving(site, result.through, door.from) > room_to_leave(site, is_open, door.from)
   } by {
     overloaded_only_if_full(site, is_open, result.through, at)

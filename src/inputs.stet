@@ -22,6 +22,7 @@ fn looks_blank(text: Str) -> Bool {
 pub data Code {
   area_per_person: Map<Text, Measure>,  // for each use of a room
   width_per_person: Measure,
+  stair_width_per_person: Measure? = none,  // A plan with no stairs doesn't need it.
 }
 
 pub data Plan {
@@ -33,12 +34,12 @@ pub data Plan {
 pub data Room { name: Name, use: Name, area: Measure }
 
 // A door is one step of a route. People only go through it in this direction.
-pub data Door { name: Name, from: Name, to: Name, width: Measure }
+pub data Door { name: Name, from: Name, to: Name, width: Measure, stair: Bool = false }
 
 // A door that leads here is a final exit.
 pub const outside = "outside"
 
-pub Code is Json
+pub Code is Json { null_is_none = false }
 pub Plan is Json
 
 // Both are read strictly, since a misspelled field that was skipped could leave people uncounted.

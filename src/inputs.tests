@@ -96,6 +96,33 @@ test "a missing, unknown or repeated field is refused" {
   expect plan_with_room(fields) fails json.Error { .. }
 }
 
+fn code_with_stair_factor(factor: Str) -> Code {
+  Code.read(
+    `{"area_per_person": {}, "width_per_person": 5, "stair_width_per_person": ` + factor + "}"
+  )
+}
+
+test "the stair factor is under the same rules as the others" {
+  expect code_with_stair_factor("7.600001").stair_width_per_person == 7.600001
+
+  factor = each("0", "-1", "1.0000001", "1e30", "null", `7, "stair_width_per_person": 8`)
+  expect code_with_stair_factor(factor) fails json.Error { .. }
+}
+
+fn door_with(fields: Str) -> Door {
+  door = `{"name": "D", "from": "A", "to": "B", "width": 1` + fields + "}"
+  Plan.read(`{"rooms": [], "doors": [` + door + "]}").doors[0]
+}
+
+test "a door is a stair only if it says true" {
+  expect door_with(`, "stair": true`).stair
+  expect not door_with("").stair and door_with(`, "stair": false`) == door_with("")
+  expect door_with(`, "stair": ` + each("null", "1", `"true"`)) fails json.Error {
+    path: "doors[0].stair",
+    ..,
+  }
+}
+
 test "a use can't have two factors" {
   expect Code.read(
     `{"area_per_person": {"office": 9, "office": 90}, "width_per_person": 5}`

@@ -8,7 +8,7 @@ import ./routes
 pub data Overload { door: Size, fed_by: List<Size> }
 
 pub spec fn is_too_narrow(site: Building, door: building.Door, people: Int) -> Bool {
-  people * site.width_per_person.units > door.width.units
+  people * site.per_person(door) > door.width.units
 }
 
 // Whether these are positions in a list of that size, in order and with none repeated.
