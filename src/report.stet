@@ -58,6 +58,14 @@ pub fn verdicts(site: Building, survey: Survey, trial: Trial) -> Text {
 
   "\nDoors, with every exit open\n"
     + unicode.format_table(rows, [:left, :left, :left, :right, :right, :right, :left, :right])
+    + stairs_line(site)
+}
+
+// Every stair has the code's one stair factor. There's no line if there are no stairs.
+fn stairs_line(site: Building) -> Text {
+  stairs = site.doors.filter(door => door.stair_factor is not none)
+  factor = stairs.first()?.stair_factor else return ""
+  "Stairs, at {plain(factor)} per person: {stairs.map(stair => stair.name).join(", ")}\n"
 }
 
 // Says where everyone ends up, which doors are directed or overloaded, and names any bottlenecks.
