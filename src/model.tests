@@ -18,7 +18,7 @@ type Factor = Int where 1 <= it <= 12
 type Place = Int where 0 <= it <= outside
 type Use = office | shop
 data Space { area: Area, use: Use, rank: Place }  // It's a corridor if it has no area.
-data Door { from: Place, to: Place, width: Width }
+data Door { from: Place, to: Place, width: Width, stair: Bool }
 type Doors = List<Door> where it.size <= 12
 
 data Model {
@@ -26,6 +26,7 @@ data Model {
   doors: Doors,
   area_per_person: [Factor; 2],  // for each use
   width_per_person: Factor,
+  stair_width_per_person: Factor,
 }
 
 fn place_name(place: Int) -> Text {
@@ -46,8 +47,17 @@ fn Model.load(self, space: Int) -> Int {
   @spaces[space].area.ceil_div(@area_per_person[Int(@spaces[space].use)])
 }
 
-fn Model.capacity(self, door: Int) -> Int { @doors[door].width / @width_per_person }
-fn Model.older_passes(self, door: Int) -> Bool { @load(@doors[door].from) <= @capacity(door) }
+fn Model.capacity(self, door: Int) -> Int {
+  @doors[door].width / if @doors[door].stair { @stair_width_per_person } else { @width_per_person }
+}
+
+fn Model.older_passes(self, door: Int) -> Bool {
+  @load(@doors[door].from) * @width_per_person <= @doors[door].width
+}
+
+fn Model.without_stairs(self) -> Model {
+  Model { ..self, doors: @doors.map(door => Door { ..door, stair: false }) }
+}
 
 // The spaces in the plan's order, which needn't be walking order.
 fn Model.written(self) -> List<Int> { [3, 0, 4, 2, 1].sorted_by(space => @spaces[space].rank) }
@@ -56,6 +66,7 @@ fn Model.code(self) -> Code {
   Code {
     area_per_person: Map.of(Use.all, use => ("{use.name}", measure(@area_per_person[Int(use)]))),
     width_per_person: measure(@width_per_person),
+    stair_width_per_person: measure(@stair_width_per_person),
   }
 }
 
@@ -74,7 +85,8 @@ fn Model.plan(self) -> Plan {
   for at, door in @doors {
     from = place_name(door.from)
     to = place_name(door.to)
-    plan.doors.push(inputs.Door { name: "D{at}", from, to, width: measure(door.width) })
+    width = measure(door.width)
+    plan.doors.push(inputs.Door { name: "D{at}", from, to, width, stair: door.stair })
   }
 
   plan
@@ -313,8 +325,11 @@ fn Model.door_table(self, walk: Walk) -> Text {
     ])
   }
 
+  stairs = @listed_doors().filter(at => @doors[at].stair).map(at => "D{at}")
+  stairs_line = "Stairs, at {decimal(@stair_width_per_person)} per person: {stairs.join(", ")}\n"
   "Doors, with every exit open\n"
     + unicode.format_table(rows, [:left, :left, :left, :right, :right, :right, :left, :right])
+    + if stairs.is_empty() { "" } else { stairs_line }
 }
 
 fn Model.outcome(self, walk: Walk) -> Text {
@@ -399,15 +414,17 @@ test "the report agrees with people who walk out one at a time" (drawn: Model) w
     Door { ..door, from: min(door.from, door.to), to: max(door.from, door.to) }
   })
 
-  model = Model { ..drawn, doors }
+  with_stairs = Model { ..drawn, doors }
 
   scenarios.run(main.main, autostart: false, () => {
-    write_file("code", json.encode(model.code()))
-    write_file("plan", json.encode(model.plan()))
-    expect run_command("code plan") == model.expected()
+    for model in [with_stairs.without_stairs(), with_stairs] {
+      write_file("code", json.encode(model.code()))
+      write_file("plan", json.encode(model.plan()))
+      expect run_command("code plan") == model.expected()
 
-    directed = run_command("--directed code plan")
-    expect directed == model.expected(directed.stdout)
+      directed = run_command("--directed code plan")
+      expect directed == model.expected(directed.stdout)
+    }
   })
 }
 
@@ -422,6 +439,7 @@ fn crowded_model(seed: Int) -> Model {
       from,
       to,
       width: if is_narrow { 1 + rng.below(12) } else { 20 + rng.below(40) },
+      stair: false,
     })
   }
 
@@ -431,15 +449,19 @@ fn crowded_model(seed: Int) -> Model {
     spaces[at].rank = rng.below(outside)
   }
 
-  Model { spaces, doors, area_per_person: [1, 1], width_per_person: 3 }
+  for edit door in doors { door.stair = rng.below(3) == 0 }
+
+  stair_width_per_person = 2 + rng.below(6)
+  Model { spaces, doors, area_per_person: [1, 1], width_per_person: 3, stair_width_per_person }
 }
 
 test "directing agrees with the model in plans that have a few narrow doors" with scenarios {
   set_time_limit(120s)
+  has_stairs = each(false, true)
   var reports = List<Text>()
   scenarios.run(main.main, autostart: false, () => {
     for seed in 0..1000 {
-      model = crowded_model(seed)
+      model = if has_stairs { crowded_model(seed) } else { crowded_model(seed).without_stairs() }
       write_file("code", json.encode(model.code()))
       write_file("plan", json.encode(model.plan()))
       directed = run_command("code plan --directed")
