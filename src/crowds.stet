@@ -6,19 +6,25 @@ pub type Width = Int where it > 0
 // Returns how many people take each door. It's as if they left one by one, each by the door that
 // would then have the fewest people for its width, or the first such door (Jefferson's method).
 // Rounding each door's share by itself could overload one door while another had room.
-pub fn split(crowd: People, widths: [Width]) -> List<People> {
-  require widths.size > 0
+//
+// So could this method, between a stair and a door, which fill at different rates. So if the doors
+// together have room, the people left over by rounding down skip any that's exactly full.
+pub fn split(crowd: People, widths: [Width], capacities: [People]) -> List<People> {
+  require widths.size > 0 and capacities.size == widths.size
   claim result.size == widths.size
 
   // **Nobody is lost to rounding,** and nobody is invented.
   claim result.sum() == crowd
   claim is_balanced(result, widths)
 
+  var room: i128 = 0
+  for capacity in capacities { room += capacity }
+
   var shares = rounded_down_shares(crowd, widths)
   for placed in shares.sum()..crowd {
     invariant shares.size == widths.size and shares.sum() == placed and is_balanced(shares, widths)
 
-    shares[roomiest(shares, widths)] += 1
+    shares[roomiest(shares, widths, capacities, skips_full: crowd <= room)] += 1
   }
 
   shares
@@ -82,8 +88,8 @@ proof fn rounding_down_is_balanced(crowd: Int, total: Int, a: Int, b: Int) {
 }
 
 // Returns the first of the doors that one more person would leave least crowded.
-fn roomiest(shares: [People], widths: [Width]) -> Size {
-  require shares.size == widths.size and widths.size > 0
+fn roomiest(shares: [People], widths: [Width], capacities: [People], skips_full: Bool) -> Size {
+  require shares.size == widths.size and capacities.size == widths.size and widths.size > 0
   claim result < widths.size
   claim every i in 0..widths.size {
     (shares[result] + 1) * widths[i] <= (shares[i] + 1) * widths[result]
@@ -94,8 +100,13 @@ fn roomiest(shares: [People], widths: [Width]) -> Size {
   }
 
   var best: Size = 0
-  for at in 0..widths.size {
-    if (i128(shares[at]) + 1) * widths[best] < (i128(shares[best]) + 1) * widths[at] { best = at }
+  while skips_full and shares[best] == capacities[best] { best += 1 }
+
+  for at in best..widths.size {
+    if (i128(shares[at]) + 1) * widths[best] < (i128(shares[best]) + 1) * widths[at]
+        and not (skips_full and shares[at] == capacities[at]) {
+      best = at
+    }
   }
 
   best
@@ -114,12 +125,19 @@ pub proof fn only_one_is_balanced(shares: [People], others: [People], widths: [W
 }
 
 // **Rounding never overloads a door** if the doors together have room for the crowd.
-pub proof fn fits_if_there_is_room(crowd: People, widths: [Width], per_person: Width, door: Size) {
-  require door < widths.size and crowd <= widths.sum(width => width / per_person)
-  claim split(crowd, widths)[door] <= widths[door] / per_person
+pub proof fn fits_if_there_is_room(
+  crowd: People,
+  widths: [Width],
+  capacities: [People],
+  per_person: Width,
+  door: Size,
+) {
+  require capacities == widths.map(width => width / per_person)
+  require door < widths.size and crowd <= capacities.sum()
+  claim split(crowd, widths, capacities)[door] <= widths[door] / per_person
 
   // If this door were over its capacity, the balance would make every other one full.
-  shares = split(crowd, widths)
+  shares = split(crowd, widths, capacities)
   if shares[door] > widths[door] / per_person {
     prove every i in 0..widths.size { shares[i] >= widths[i] / per_person } by {
       full_beside_overloaded(shares[door], widths[door], shares[i], widths[i], per_person)

@@ -1,16 +1,29 @@
-expect split(240, [1500, 900]) == [150, 90]
-expect split(0, [1, 2]) == [0, 0]
+// Splits a crowd between doors that all have the same width per person.
+fn split_at(per_person: Width, crowd: People, widths: [Width]) -> List<People> {
+  split(crowd, widths, widths.map(width => width / per_person))
+}
+
+expect split_at(5, 240, [1500, 900]) == [150, 90]
+expect split_at(5, 0, [1, 2]) == [0, 0]
 
 // In a tie, the earlier door takes the person who's left over.
-expect split(100, [900, 900, 900]) == [34, 33, 33]
+expect split_at(5, 100, [900, 900, 900]) == [34, 33, 33]
 
 // At 5 for each person, these doors hold 180 and 1,000. The exact shares are 180.7 and 999.3.
-expect split(1180, [904, 5000]) == [180, 1000]
+expect split_at(5, 1180, [904, 5000]) == [180, 1000]
+
+// A stair that holds 157, and a door that holds 160. The stair's exact share of 263 is 157.8.
+expect split(263, [1200, 800], [157, 160]) == [157, 106]
+expect split(263, [800, 1200], [160, 157]) == [106, 157]
+
+// Nobody skips it if there isn't room for everyone, or if its share of 180.6 overloads it anyway.
+expect split(263, [1200, 800], [157, 105]) == [158, 105]
+expect split(301, [1200, 800], [157, 160]) == [181, 120]
 
 test "the largest crowd can be split between the widest doors" {
   most = Int.max_value()
-  expect split(most, [most, most, 1]) == [most / 2 + 1, most / 2, 0]
-  expect split(most, [1]) == [most]
+  expect split_at(1, most, [most, most, 1]) == [most / 2 + 1, most / 2, 0]
+  expect split_at(1, most, [1]) == [most]
 }
 
 type Narrow = Int where 1 <= it <= 12
@@ -19,6 +32,7 @@ test "it's as if people chose their doors one by one" (
   crowd: u8,
   first: Narrow,
   others: List<Narrow>,
+  per_person: Narrow,
 ) {
   var widths: List<Width> = [first]
   for width in others { widths.push(width) }
@@ -35,5 +49,23 @@ test "it's as if people chose their doors one by one" (
     expected[chosen] += 1
   }
 
-  expect split(crowd, widths) == expected
+  expect split_at(per_person, crowd, widths) == expected
+}
+
+test "capacities change a split only if rounding would overload a door while there's room" {
+  widths: List<Width> = [each(3, 12), each(5, 12), 7]
+  for crowd in 0..=18 {
+    by_width_alone = split_at(1, crowd, widths)
+    for digits in 0..7 * 7 * 7 {
+      capacities: List<People> = [digits / 49, digits / 7 % 7, digits % 7]
+      should_fit = [0, 1, 2].filter(door => {
+        crowd <= capacities.sum() and crowd * widths[door] / widths.sum() <= capacities[door]
+      })
+
+      shares = split(crowd, widths, capacities)
+      expect should_fit.all(door => shares[door] <= capacities[door])
+      expect (shares == by_width_alone)
+        == should_fit.all(door => by_width_alone[door] <= capacities[door])
+    }
+  }
 }

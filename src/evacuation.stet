@@ -114,7 +114,9 @@ pub fn evacuate(site: Building, loads: [People], is_open: [Bool]) -> Evacuation 
     if not has_route[space] { continue }
 
     ways = ways_out(site, space, is_open, has_route)
-    shares = crowds.split(progress.remaining[space], ways.map(door => site.doors[door].width.units))
+    widths: List<crowds.Width> = ways.map(door => site.doors[door].width.units)
+    capacities: List<People> = ways.map(door => site.capacity(site.doors[door]))
+    shares = crowds.split(progress.remaining[space], widths, capacities)
     spec earlier = progress.through
     for at, door in ways {
       invariant every i in 0..ways.size {

@@ -130,15 +130,16 @@ fn Model.listed_doors(self) -> List<Int> {
     .flat_map(space => List.filled_by(@doors.size, at => at).filter(at => @doors[at].from == space))
 }
 
-// Returns the door that the next person out of `space` takes.
-fn next_door(doors: [Door], closed: Int?, counts: [Int], space: Int) -> Int? {
-  var open = copy doors, choices = List<Int>()
-  if closed is some(exit) { _ = open.remove(exit) }
-  for at, door in doors {
-    if closed != at and door.from == space and can_walk(open, door.to, outside) { choices.push(at) }
-  }
+// Whether rule 3 keeps this door within its capacity, when the crowd divides between `ways`.
+fn Model.is_spared(self, door: Int, ways: [Int], crowd: Int) -> Bool {
+  crowd <= ways.sum(at => @capacity(at))
+    and crowd * @doors[door].width / ways.sum(at => @doors[at].width) <= @capacity(door)
+}
 
-  choices.min_by(at => F64(counts[at] + 1) / F64(doors[at].width))
+// Returns the door that the next person in a crowd takes.
+fn Model.next_door(self, ways: [Int], crowd: Int, counts: [Int]) -> Int? {
+  choices = ways.filter(at => counts[at] < @capacity(at) or not @is_spared(at, ways, crowd))
+  choices.min_by(at => F64(counts[at] + 1) / F64(@doors[at].width))
 }
 
 data Walk {
@@ -153,18 +154,22 @@ data Walk {
 
 fn Model.walk(self, closed: Int?) -> Walk {
   var walk = Walk { closed, counts: List.filled(@doors.size, 0) }
-  for room in @listed_rooms() {
-    for _ in 0..@load(room) {
-      var place = room
-      while next_door(@doors, closed, walk.counts, place) is some(door) {
+  var arrived = List.filled(outside + 1, 0)
+  usable = @usable_doors(closed)
+  for space in @listed_spaces() {
+    ways = usable.filter(at => @doors[at].from == space)
+    crowd = @load(space) + arrived[space]
+    for _ in 0..crowd {
+      if @next_door(ways, crowd, walk.counts) is some(door) {
         walk.counts[door] += 1
-        place = @doors[door].to
+        arrived[@doors[door].to] += 1
+      } else {
+        walk.stuck.increment(place_name(space))
       }
-
-      if place == outside { walk.escaped += 1 } else { walk.stuck.increment(place_name(room)) }
     }
   }
 
+  walk.escaped = arrived[outside]
   walk.overloaded = @listed_doors().filter(door => walk.counts[door] > @capacity(door))
   walk
 }

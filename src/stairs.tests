@@ -204,6 +204,31 @@ test "a crowd divides between a stair and a door by width" with scenarios {
   })
 }
 
+// Returns the first case in the report on that hall, with this many people in it.
+fn with_every_exit_open(people: Int) -> Text {
+  write_file("code", code_with("7.6"))
+  write_file("plan", hall_with_steps.replace(`"area": 100`, "\"area\": {people}"))
+  run_command("code plan").stdout.split_text("\n\n").list()[2]
+}
+
+test "a stair is overloaded by its share, but not by rounding while the door has room"
+    with scenarios {
+  scenarios.run(main.main, autostart: false, () => {
+    expect with_every_exit_open(263) == """
+      With every exit open: pass
+        At exits: 263 (Steps: 157, Front: 106)
+        No route: 0
+      """
+    expect with_every_exit_open(300) == """
+      With every exit open: FAIL
+        At exits: 300 (Steps: 180, Front: 120)
+        No route: 0
+        Overloaded: Steps carries 180, capacity 157
+          Fed by: Hall
+      """
+  })
+}
+
 const studio = `
   {"rooms": [{"name": "Studio", "use": "hall", "area": 240}],
    "corridors": ["East landing", "West landing", "Lobby"],
