@@ -103,10 +103,8 @@ fn roomiest(shares: [People], widths: [Width], capacities: [People], skips_full:
   while skips_full and shares[best] == capacities[best] { best += 1 }
 
   for at in best..widths.size {
-    if (i128(shares[at]) + 1) * widths[best] < (i128(shares[best]) + 1) * widths[at]
-        and not (skips_full and shares[at] == capacities[at]) {
-      best = at
-    }
+    if skips_full and shares[at] == capacities[at] { continue }
+    if (i128(shares[at]) + 1) * widths[best] < (i128(shares[best]) + 1) * widths[at] { best = at }
   }
 
   best
