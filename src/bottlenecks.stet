@@ -152,7 +152,7 @@ pub proof fn rules_out(
     .map(space => if bottleneck.spaces.has(space) { 1 } else { 0 })
   prove sharings.earnings(site, flow.through, prices) == bottleneck.load by {
     sharings.earnings_by_space(site, flow.through, prices)
-    sum_over_positions(bottleneck.spaces, prices.size, space => load_of(loads, space))
+    overloads.sum_over_positions(bottleneck.spaces, prices.size, space => load_of(loads, space))
     sum_same(
       range_list(0, prices.size),
       space => sharings.price(prices, space) * sharings.net_leaving(site, flow.through, space),
@@ -161,27 +161,11 @@ pub proof fn rules_out(
   }
 
   prove sharings.earnings(site, flow.through, prices) <= bottleneck.capacity by {
-    sum_over_positions(bottleneck.doors, site.doors.size, door => capacity_of(site, door))
+    overloads.sum_over_positions(bottleneck.doors, site.doors.size, door => capacity_of(site, door))
     sum_le(
       range_list(0, site.doors.size),
       door => sharings.earned_at(site, flow.through, prices, door),
       door => if bottleneck.doors.has(door) { capacity_of(site, door) } else { 0 },
     )
   }
-}
-
-proof fn sum_over_positions(positions: [Size], size: Size, f: fn(Int) -> Int) {
-  require overloads.is_in_order(positions, size)
-  decreases size
-  claim positions.sum(at => f(at))
-    == range_list(0, size).sum(at => if positions.has(at) { f(at) } else { 0 })
-
-  if size == 0 { return }
-  earlier = if positions.last() == size - 1 { positions[..positions.size - 1] } else { positions }
-  sum_over_positions(earlier, size - 1, f)
-  sum_same(
-    range_list(0, size - 1),
-    at => if earlier.has(at) { f(at) } else { 0 },
-    at => if positions.has(at) { f(at) } else { 0 },
-  )
 }

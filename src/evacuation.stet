@@ -2,6 +2,7 @@
 import ./building { Building }
 import ./crowds
 import ./older { People }
+import ./overloads
 import ./routes
 
 pub data Evacuation {
@@ -48,6 +49,44 @@ pub spec fn divides_by_width(
   through: [People],
   space: Int,
 ) -> Bool {
+  divides_crowd(site, is_open, through, space, leaving(site, through, space))
+}
+
+spec fn divides_crowd(
+  site: Building,
+  is_open: [Bool],
+  through: [People],
+  space: Int,
+  crowd: Int,
+) -> Bool {
+  has_room = crowd <= room_to_leave(site, is_open, space)
+  whole = width_to_leave(site, is_open, space)
+  through.size == site.doors.size and every a, door in site.doors {
+    if door.from == space and is_usable(site, is_open, a) {
+      crowds.is_rounded(
+        through[a],
+        room_at(site, is_open, space, a),
+        has_room,
+        crowd * door.width.units,
+        whole,
+      )
+        and every b, other in site.doors {
+          if other.from == space and is_usable(site, is_open, b) {
+            crowds.would_stay(through[a], door.width.units, through[b], other.width.units, b < a)
+              or (has_room and through[b] == room_at(site, is_open, space, b))
+          }
+        }
+    }
+  }
+}
+
+// Whether it's divided just as it would be if no door were ever skipped for being full.
+pub spec fn divides_by_width_alone(
+  site: Building,
+  is_open: [Bool],
+  through: [People],
+  space: Int,
+) -> Bool {
   through.size == site.doors.size and every a, door in site.doors {
     every b, other in site.doors {
       if door.from == space
@@ -57,6 +96,43 @@ pub spec fn divides_by_width(
         crowds.would_stay(through[a], door.width.units, through[b], other.width.units, b < a)
       }
     }
+  }
+}
+
+// Whether the doors out of a space all have the same width per person, as they do with no stairs.
+pub spec fn has_one_factor(site: Building, space: Int) -> Bool {
+  every door in site.doors {
+    every other in site.doors {
+      if door.from == space and other.from == space {
+        site.per_person(door) == site.per_person(other)
+      }
+    }
+  }
+}
+
+// Whether a door's share by width is over its capacity even when it's rounded down.
+pub spec fn has_too_large_a_share(
+  site: Building,
+  is_open: [Bool],
+  through: [People],
+  door: building.Door,
+) -> Bool {
+  not crowds.rounds_down_to_at_most(
+    leaving(site, through, door.from) * door.width.units,
+    width_to_leave(site, is_open, door.from),
+    door.width.units / site.per_person(door),
+  )
+}
+
+spec fn width_to_leave(site: Building, is_open: [Bool], space: Int) -> Int {
+  range_list(0, site.doors.size).sum(at => width_at(site, is_open, space, at))
+}
+
+spec fn width_at(site: Building, is_open: [Bool], space: Int, door: Int) -> Int {
+  if is_usable(site, is_open, door) and site.doors[door].from == space {
+    site.doors[door].width.units
+  } else {
+    0
   }
 }
 
@@ -89,10 +165,20 @@ pub fn evacuate(site: Building, loads: [People], is_open: [Bool]) -> Evacuation 
   claim every space in 0..loads.size { divides_by_width(site, is_open, result.through, space) }
   claim every door, people in result.through { is_usable(site, is_open, door) or people == 0 }
 
-  // **No door is overloaded while there's room** at the doors beside it.
+  // **With no stairs, no door is skipped.** Nor is one if every door out of its space is a stair.
+  claim every space in 0..loads.size {
+    if has_one_factor(site, space) { divides_by_width_alone(site, is_open, result.through, space) }
+  } by {
+    none_is_skipped(site, is_open, result.through, space)
+  }
+
+  // **No door is overloaded while there's room** at the doors beside it, unless their factors
+  // differ and its share is too large before any rounding up.
   claim every at, door in site.doors {
     result.through[at] <= door.width.units / site.per_person(door)
       or leaving(site, result.through, door.from) > room_to_leave(site, is_open, door.from)
+      or (not has_one_factor(site, door.from)
+        and has_too_large_a_share(site, is_open, result.through, door))
   } by {
     overloaded_only_if_full(site, is_open, result.through, at)
   }
@@ -118,6 +204,8 @@ pub fn evacuate(site: Building, loads: [People], is_open: [Bool]) -> Evacuation 
     capacities: List<People> = ways.map(door => site.capacity(site.doors[door]))
     shares = crowds.split(progress.remaining[space], widths, capacities)
     spec earlier = progress.through
+    spec crowd = progress.remaining[space]
+    proof totals_of_ways(site, is_open, space, ways, widths, capacities)
     for at, door in ways {
       invariant every i in 0..ways.size {
         progress.through[ways[i]] == if i < at { shares[i] } else { 0 }
@@ -131,9 +219,19 @@ pub fn evacuate(site: Building, loads: [People], is_open: [Bool]) -> Evacuation 
       invariant accounts_for(progress, site, loads)
 
       invariant progress.remaining[space] == shares[at..].sum()
+      invariant leaving(site, progress.through, space) + progress.remaining[space] == crowd
+      invariant every other in 0..space {
+        leaving(site, progress.through, other) == leaving(site, earlier, other)
+      }
+
       invariant every other in 0..space { not has_route[other] or progress.remaining[other] == 0 }
 
       progress.pass(site, door, shares[at])
+    }
+
+    prove divides_crowd(site, is_open, progress.through, space, crowd)
+    prove every other in 0..space {
+      divides_crowd(site, is_open, progress.through, other, leaving(site, earlier, other))
     }
   }
 
@@ -248,18 +346,20 @@ proof fn one_door_changes(site: Building, before: [People], after: [People], doo
   }
 }
 
-// If one door is over its capacity, the balance makes every usable door beside it full.
+// With one factor, if a door is over its capacity, the balance makes every usable door beside it
+// full.
 proof fn overloaded_only_if_full(site: Building, is_open: [Bool], through: [People], door: Size) {
   require door < site.doors.size and divides_by_width(site, is_open, through, site.doors[door].from)
   require is_usable(site, is_open, door) or through[door] == 0
 
   spec space = site.doors[door].from
   spec width = site.doors[door].width.units
-  spec per_person = site.width_per_person.units
+  spec per_person = site.per_person(site.doors[door])
   claim through[door] <= width / per_person
     or leaving(site, through, space) > room_to_leave(site, is_open, space)
+    or not has_one_factor(site, space)
 
-  if through[door] <= width / per_person { return }
+  if through[door] <= width / per_person or not has_one_factor(site, space) { return }
   prove every at, other in site.doors {
     if other.from == space and is_usable(site, is_open, at) {
       through[at] >= other.width.units / per_person
@@ -267,4 +367,55 @@ proof fn overloaded_only_if_full(site: Building, is_open: [Bool], through: [Peop
   } by {
     crowds.full_beside_overloaded(through[door], width, through[at], other.width.units, per_person)
   }
+}
+
+// With one factor and room for everyone, the balance never calls for a door that's full.
+proof fn none_is_skipped(site: Building, is_open: [Bool], through: [People], space: Int) {
+  require divides_by_width(site, is_open, through, space) and has_one_factor(site, space)
+  claim divides_by_width_alone(site, is_open, through, space)
+
+  if leaving(site, through, space) > room_to_leave(site, is_open, space) { return }
+  prove every a, door in site.doors {
+    every b, other in site.doors {
+      if door.from == space
+          and other.from == space
+          and is_usable(site, is_open, a)
+          and is_usable(site, is_open, b) {
+        crowds.would_stay(through[a], door.width.units, through[b], other.width.units, b < a)
+      }
+    }
+  } by {
+    overloaded_only_if_full(site, is_open, through, a)
+    crowds.stays_beside_full(through[a], door.width.units, other.width.units, site.per_person(door))
+  }
+}
+
+// The totals that a crowd is split by are those of its space's usable doors.
+proof fn totals_of_ways(
+  site: Building,
+  is_open: [Bool],
+  space: Int,
+  ways: [Size],
+  widths: [crowds.Width],
+  capacities: [People],
+) {
+  require overloads.is_in_order(ways, site.doors.size)
+  require every at, door in site.doors {
+    ways.has(at) == (door.from == space and is_usable(site, is_open, at))
+  }
+
+  require widths.size == ways.size and capacities.size == ways.size
+  require every i, at in ways {
+    widths[i] == width_at(site, is_open, space, at)
+      and capacities[i] == room_at(site, is_open, space, at)
+  }
+
+  claim widths.sum() == width_to_leave(site, is_open, space)
+  claim capacities.sum() == room_to_leave(site, is_open, space)
+
+  prove widths.sum() == ways.sum(at => width_at(site, is_open, space, at))
+  prove capacities.sum() == ways.sum(at => room_at(site, is_open, space, at))
+
+  overloads.sum_over_positions(ways, site.doors.size, at => width_at(site, is_open, space, at))
+  overloads.sum_over_positions(ways, site.doors.size, at => room_at(site, is_open, space, at))
 }

@@ -130,3 +130,19 @@ proof fn some_room_feeds(
     some_room_feeds(site, loads, flow, is_used, way_in, goal)
   }
 }
+
+pub proof fn sum_over_positions(positions: [Size], size: Size, f: fn(Int) -> Int) {
+  require is_in_order(positions, size)
+  decreases size
+  claim positions.sum(at => f(at))
+    == range_list(0, size).sum(at => if positions.has(at) { f(at) } else { 0 })
+
+  if size == 0 { return }
+  earlier = if positions.last() == size - 1 { positions[..positions.size - 1] } else { positions }
+  sum_over_positions(earlier, size - 1, f)
+  sum_same(
+    range_list(0, size - 1),
+    at => if earlier.has(at) { f(at) } else { 0 },
+    at => if positions.has(at) { f(at) } else { 0 },
+  )
+}

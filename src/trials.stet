@@ -77,7 +77,14 @@ pub fn Trial.run(
     evacuation.divides_by_width(site, open_doors(site, closed), result.flow.through, space)
   }
 
-  // Either way, it takes no others.
+  // **With no stairs, no door is skipped.** Nor is one if every door out of its space is a stair.
+  claim result.is_directed() or every space in 0..loads.size {
+    if evacuation.has_one_factor(site, space) {
+      evacuation.divides_by_width_alone(site, open_doors(site, closed), result.flow.through, space)
+    }
+  }
+
+  // Directed or not, a crowd takes only doors that still lead out.
   claim every door, people in result.flow.through {
     evacuation.is_usable(site, open_doors(site, closed), door) or people == 0
   }
@@ -94,10 +101,26 @@ pub fn Trial.run(
 
   claim overloads.is_in_order(result.overloads.map(overload => overload.door), site.doors.size)
 
-  // **Rounding never fails a door.** Its crowd was too large for that space's doors together.
+  // **Rounding never fails a door.** Its crowd was too large for that space's doors together, or
+  // else their factors differ and its share was too large before any rounding up.
   claim every overload in result.overloads {
     evacuation.leaving(site, result.flow.through, site.doors[overload.door].from)
-      > evacuation.room_to_leave(site, open_doors(site, closed), site.doors[overload.door].from)
+        > evacuation.room_to_leave(site, open_doors(site, closed), site.doors[overload.door].from)
+      or (not evacuation.has_one_factor(site, site.doors[overload.door].from)
+        and evacuation.has_too_large_a_share(
+          site,
+          open_doors(site, closed),
+          result.flow.through,
+          site.doors[overload.door],
+        ))
+  }
+
+  // **A stair never passes for more people than the stair factor allows,** directed or not.
+  claim every at, door in site.doors {
+    if door.stair_factor is some(factor)
+        and result.flow.through[at] * factor.units > door.width.units {
+      not result.passes() and result.overloads.any(overload => overload.door == at)
+    }
   }
 
   // **It passes exactly when** every door is wide enough, and every occupied room has a route.
