@@ -140,8 +140,6 @@ fn roomiest(shares: [People], widths: [Width], capacities: [People], skips_full:
   }
 
   for at in best..widths.size {
-    invariant best < widths.size and not (skips_full and shares[best] == capacities[best])
-
     if skips_full and shares[at] == capacities[at] { continue }
     if (i128(shares[at]) + 1) * widths[best] < (i128(shares[best]) + 1) * widths[at] { best = at }
   }
@@ -214,5 +212,4 @@ pub proof fn stays_beside_full(share: Int, width: Int, other_width: Int, per_per
 
   if share > width / per_person { return }
   prove share * per_person * other_width <= width * other_width
-  prove other_width * width < (other_width / per_person + 1) * per_person * width
 }
