@@ -26,14 +26,21 @@ def tower(floors, scale, north_share, south_share, room_share=2):
     return loads, corridors, [(start, end, int(width)) for start, end, width in routes]
 
 
-def run(loads, corridors, routes):
+def run(loads, corridors, routes, stair_factor):
     """Returns the exit code, each door's count with every exit open, and the report's cases."""
-    Path("code").write_text(json.dumps({"area_per_person": {"any": 1}, "width_per_person": 1}))
+    code = {"area_per_person": {"any": 1}, "width_per_person": 1}
     plan = {
         "rooms": [{"name": name, "use": "any", "area": load} for name, load in loads.items()],
         "corridors": corridors,
         "doors": [{"name": f"D{at}", "from": start, "to": end, "width": width} for at, (start, end, width) in enumerate(routes)],
     }
+    if stair_factor:
+        # The flights become stairs, and are widened to keep their capacities.
+        code["stair_width_per_person"] = stair_factor
+        for door in plan["doors"]:
+            if door["from"].startswith(("North", "South")):
+                door.update(stair=True, width=door["width"] * stair_factor)
+    Path("code").write_text(json.dumps(code))
     Path("plan").write_text(json.dumps(plan))
 
     # This is processor time, since other scripts run alongside.
@@ -44,12 +51,16 @@ def run(loads, corridors, routes):
 
     _, table, *cases, _, _ = ran.stdout.split("\n\n")
     rows = [re.split(r"  +", row) for row in table.splitlines()[2:]]
+    if stair_factor:
+        [last_line] = rows.pop()
+        stairs = [row[0] for row in rows if row[1].startswith(("North", "South"))]
+        assert last_line == f"Stairs, at {stair_factor} per person: {', '.join(stairs)}"
     assert len(cases) == 1 + EXITS and all(f"  At exits: {sum(loads.values())} (" in case for case in cases)
     return ran.returncode, {row[0]: int(row[7]) for row in rows}, cases
 
 
-def check_directed(loads, corridors, routes):
-    code, counts, cases = run(loads, corridors, routes)
+def check_directed(loads, corridors, routes, stair_factor=None):
+    code, counts, cases = run(loads, corridors, routes, stair_factor)
     assert code == 0 and all(case.splitlines()[0].endswith(": pass if directed") for case in cases)
 
     inside = {**dict.fromkeys([*corridors, "outside"], 0), **loads}
@@ -60,8 +71,8 @@ def check_directed(loads, corridors, routes):
     assert inside.pop("outside") == sum(loads.values()) and not any(inside.values())
 
 
-def check_too_small(loads, corridors, routes, bottlenecks, shortfall):
-    code, _, cases = run(loads, corridors, routes)
+def check_too_small(loads, corridors, routes, bottlenecks, shortfall, stair_factor=None):
+    code, _, cases = run(loads, corridors, routes, stair_factor)
     for case in cases:
         short_by = [int(people) for people in re.findall(r"short by (\d+)", case)]
         assert code == 1 and len(short_by) == bottlenecks and sum(short_by) == shortfall
@@ -78,6 +89,12 @@ for scale in (1, 10**8):
     # Each room is its own bottleneck.
     loads, corridors, routes = tower(100, scale, north_share=1, south_share=1, room_share=0.5)
     check_too_small(loads, corridors, routes, ROOMS, sum(load - load // 2 for load in loads.values()))
+
+# At the factor for doors, these stairs would have room for everyone without directing.
+check_directed(*tower(100, 10**8, north_share=0.3, south_share=1), stair_factor=2)
+loads, corridors, routes = tower(100, 10**8, north_share=0.45, south_share=0.5)
+flights = sum(width for _, end, width in routes if end == "Lobby")
+check_too_small(loads, corridors, routes, 1, sum(loads.values()) - flights, stair_factor=2)
 
 # The search takes a round for each floor, so a tall tower is the hardest.
 check_directed(*tower(250, 10**8, north_share=0.02, south_share=1))

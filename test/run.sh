@@ -41,6 +41,14 @@ END
 expect_exit 0 code plan
 expect_text out 'At exits: 9223372036854775807 (Front: 4611686018427387904, Back: 4611686018427387903)'
 
+# If Front is a stair that's half as roomy, rounding doesn't give it the one who's left over.
+sed 's/}$/, "stair_width_per_person": 0.000002}/' code > stair_code
+sed 's/"name": "Front"/&, "stair": true/' plan > stair_plan
+expect_exit 1 stair_code stair_plan
+expect_text out 'Stairs, at 0.000002 per person: Front'
+expect_text out 'At exits: 9223372036854775807 (Front: 4611686018427387903, Back: 4611686018427387904)'
+expect_text out 'Result: FAIL with Back unavailable'
+
 # That many can be directed, or found not to fit.
 cat > gated <<END
 {"rooms": [{"name": "A", "use": "any", "area": $most}], "corridors": ["Passage"],
