@@ -58,13 +58,18 @@ If no case fails, the exit code is 0, and the last line names any that needed di
   exit, even if there's a narrow door further on. So a hall that passes with two wide exits can fail
   once you add a third route with a narrow gate. Without `--directed`, a fail doesn't show that no
   other way of sharing out the crowd would fit.
+- **People go by width, even at a stair.** So a stair can be overloaded while the door beside it has
+  room to spare. Rounding alone never does that, since the people left over skip a full stair or door
+  if there's room for everyone.
+- **The older check knows nothing of stairs.** It tests one as it does any door, so a stair can be
+  overlooked even when only its own room uses it.
 - **`pass if directed` relies on signs or stewards.** Left to themselves, the crowds would overload a
   door. Each unavailable exit may need different directions, and the exit code is 0 all the same.
 - **Widening one bottleneck may uncover another,** further along the route or before it. So run the
   check again after each change.
-- **Losing an exit earns no allowance.** The other doors have to carry everyone, at the same width
-  per person. If your code asks for less, such as half of the capacity, a building can fail here and
-  still meet it.
+- **Losing an exit earns no allowance.** The other doors have to carry everyone, each at its usual
+  width per person. If your code asks for less, such as half of the capacity, a building can fail
+  here and still meet it.
 - **Only final exits are made unavailable, one at a time.** So a building whose people have one exit
   always fails, but a floor with a single stair can pass if its lobby has two exits. A pass says
   nothing about a blocked stair or inner door, or about losing two exits at once.
@@ -107,6 +112,25 @@ The second is the plan.
   a doubled space inside, a letter from another alphabet, or an invisible character such as a
   zero-width space, even at the end. So check that each door in the report is a real one.
 
+### Stairs
+If your code asks for a different width per person on stairs, add that factor.
+
+```json
+{ "area_per_person": { "office": 10 }, "width_per_person": 5, "stair_width_per_person": 7.6 }
+```
+
+Write each flight as a door, with its real width and `"stair": true`. A final exit can be one too.
+
+```json
+{ "name": "Lower flight", "from": "Landing", "to": "Lobby", "width": 1100, "stair": true }
+```
+
+Its capacity is its width divided by the stair factor, rounded down. Here that's 144, where a door
+as wide takes 220. A plan with a stair is refused if the code has no stair factor. The report names
+the stairs after the table of doors, so check that none is missing.
+
+    Stairs, at 7.6 per person: Upper flight, Lower flight
+
 NOTES.md has the finer rules.
 
 ## What's proved
@@ -115,6 +139,7 @@ For any plan that's accepted:
 - No two rooms or corridors, and no two doors, have names that differ only by spaces at their ends.
 - Every room, corridor and door is kept, once each, and nothing is added. A room keeps its own use,
   area and factor, a door keeps its own ends and width, and the width per person is the code's.
+- Every door that's marked as a stair has the code's stair factor, and no other door has.
 - Python is asked about those rooms and doors, and its answer reaches the new check unchanged.
 
 For any building and any loads, with every exit open or with one unavailable:
@@ -123,11 +148,15 @@ For any building and any loads, with every exit open or with one unavailable:
 - The people with no route are exactly those whose own room has none, and nobody leaves by the
   unavailable exit.
 - A crowd only takes doors that still lead to an open exit. Unless the case is directed, it divides
-  between all of them by their widths, exactly as NOTES.md says, even in a tie. If those doors
-  together have room for it, none of them is overloaded.
+  between all of them by their widths, exactly as NOTES.md says, even in a tie.
+- If those doors together have room for it, none of them is overloaded. The one exception is where a
+  stair and an ordinary door leave the same space, and one's share is too large even rounded down.
+- Where a space has no stairs leading out, or only stairs, capacities play no part in its split by
+  width.
 - The doors that are found to be overloaded are exactly those that are too narrow for their count,
   once each. Each has at least one room feeding it, and the rooms are exactly the occupied ones from
   which doors in use lead there, once each.
+- A stair that carries more people than the stair factor allows is always found to be overloaded.
 - That case passes exactly when no door is overloaded and every occupied room has a route.
 
 All of that holds with `--directed` too, so directing never loses or invents anyone, or uses an
@@ -164,17 +193,18 @@ least, or else that it found a bottleneck and each one really is too full.
 - The Python module, its loads and its verdicts, and that the exit code is 2 if it crashes.
 - Reading the files, that a valid plan is accepted, and the reason given for refusing one.
 - Which characters count as spaces.
+- That a plan with no stairs gets the same report as it did before there were any.
 - The order in which rooms and doors are listed.
 - That the search always ends with an answer that passes its checks, and the same one each time.
 - That the bottlenecks are the smallest set with the greatest shortfall, and how that's divided.
 - All of the printed report, including the table of the two verdicts, which doors are *cleared*,
-  and which cases are said to pass if directed.
+  which cases are said to pass if directed, and the line that names the stairs.
 
 One test compares the whole report and the exit code with those of a slow model, in which people
-walk out one at a time. It varies the factors, the routes and the plan's order, in plans of five
-spaces and up to twelve doors. For `--directed`, the model finds the least change one person at a
-time, and tries every set of spaces for the bottlenecks. Scripts run a tower of 10,000 rooms and 20
-exits, which takes about two seconds, and check that large plans stay quick when every door is
+walk out one at a time. It varies the factors, the routes, the stairs and the plan's order, in plans
+of five spaces and up to twelve doors. For `--directed`, the model finds the least change one person
+at a time, and tries every set of spaces for the bottlenecks. Scripts run a tower of 10,000 rooms and
+20 exits, which takes about two seconds, and check that large plans stay quick when every door is
 overloaded.
 
 Another script directs towers of 2,000 rooms and 20 exits, with up to three trillion people. With 100

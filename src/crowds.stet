@@ -7,8 +7,9 @@ pub type Width = Int where it > 0
 // would then have the fewest people for its width, or the first such door (Jefferson's method).
 // Rounding each door's share by itself could overload one door while another had room.
 //
-// So could this method, between a stair and a door, which fill at different rates. So if the doors
-// together have room, the people left over by rounding down skip any that's exactly full.
+// A stair and a door fill at different rates, so between those even this method could. That's why,
+// if the doors together have room, the people left over by rounding down skip any that's exactly
+// full.
 pub fn split(crowd: People, widths: [Width], capacities: [People]) -> List<People> {
   require widths.size > 0 and capacities.size == widths.size
   claim result.size == widths.size
