@@ -59,8 +59,11 @@ If no case fails, the exit code is 0, and the last line names any that needed di
   once you add a third route with a narrow gate. Without `--directed`, a fail doesn't show that no
   other way of sharing out the crowd would fit.
 - **People go by width, even at a stair.** So a stair can be overloaded while the door beside it has
-  room to spare. Rounding alone never does that, since the people left over skip a full stair or door
-  if there's room for everyone.
+  room to spare. But the people left over by rounding skip a full stair or door, if the doors out of
+  that space have room for everyone.
+- **Rounding can add up along a route.** In a tie, the odd person takes the door that's first in the
+  plan. So ten rooms of 21, each with equal doors to two corridors, can send 110 one way and 100 the
+  other. A close verdict further on can then depend on the order of the doors in the plan.
 - **The older check knows nothing of stairs.** It tests one as it does any door, so a stair can be
   overlooked even when only its own room uses it.
 - **`pass if directed` relies on signs or stewards.** Left to themselves, the crowds would overload a
@@ -142,22 +145,25 @@ For any plan that's accepted:
 - Every door that's marked as a stair has the code's stair factor, and no other door has.
 - Python is asked about those rooms and doors, and its answer reaches the new check unchanged.
 
-For any building and any loads, with every exit open or with one unavailable:
+A *space* is a room or a corridor. A *case* is one check of the building, with every exit open or
+with one unavailable. In every case, for any building and any loads:
 - The people at the final exits and the people with no route add up to the rooms' loads. Whoever
   starts in a space or enters it either leaves by one of its doors or is counted as having no route.
 - The people with no route are exactly those whose own room has none, and nobody leaves by the
   unavailable exit.
 - A crowd only takes doors that still lead to an open exit. Unless the case is directed, it divides
-  between all of them by their widths, exactly as NOTES.md says, even in a tie.
-- If those doors together have room for it, none of them is overloaded. The one exception is where a
-  stair and an ordinary door leave the same space, and one's share is too large even rounded down.
-- Where a space has no stairs leading out, or only stairs, capacities play no part in its split by
-  width.
-- The doors that are found to be overloaded are exactly those that are too narrow for their count,
-  once each. Each has at least one room feeding it, and the rooms are exactly the occupied ones from
+  between all of them by their widths, and is rounded exactly as NOTES.md says. Capacities affect
+  that rounding only where a stair and an ordinary door leave the same space.
+- Rounding never overloads a door when the doors together have room. That's proved for the doors out
+  of one space and the crowd that reaches it. Rounding can still overload a door further on.
+- If the doors that a crowd can take out of a space have room for it, none of them is overloaded,
+  unless there are both stairs and ordinary doors. Then one's share by width can be too large for
+  it even when rounded down.
+- Every door that's too narrow for its count is found to be overloaded, once, and no other door is.
+- An overloaded door has at least one room feeding it. Those rooms are exactly the occupied ones from
   which doors in use lead there, once each.
 - A stair that carries more people than the stair factor allows is always found to be overloaded.
-- That case passes exactly when no door is overloaded and every occupied room has a route.
+- A case passes exactly when no door is overloaded and every occupied room has a route.
 
 All of that holds with `--directed` too, so directing never loses or invents anyone, or uses an
 unavailable exit. Also:
@@ -177,8 +183,8 @@ For a run whose arguments are accepted:
   1 if it fails in any of those cases. If the check or its report stops with an error, it's 2.
 - There's no verdict, and so no pass, unless at least one person was counted. That rests on a check
   of Python's answer, which is made on every run.
-- A door is recorded as overlooked in exactly the cases in which it's overloaded, if the older check
-  passes it, and otherwise never.
+- For the report's closing list, a door is recorded as overlooked in a case exactly when it's
+  overloaded in that case and the older check passes it.
 
 The proofs begin once the two files have been read, and stop before the results are turned into
 text. They don't cover the Python, and don't rule out a crash. A crash in the command itself would
@@ -191,7 +197,8 @@ least, or else that it found a bottleneck and each one really is too full.
 
 **Only tested:**
 - The Python module, its loads and its verdicts, and that the exit code is 2 if it crashes.
-- Reading the files, that a valid plan is accepted, and the reason given for refusing one.
+- Reading the command line and the files, that a valid plan is accepted, and the reason given for
+  refusing one.
 - Which characters count as spaces.
 - That a plan with no stairs gets the same report as it did before there were any.
 - The order in which rooms and doors are listed.
