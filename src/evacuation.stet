@@ -124,7 +124,7 @@ pub spec fn has_too_large_a_share(
   )
 }
 
-spec fn width_to_leave(site: Building, is_open: [Bool], space: Int) -> Int {
+pub spec fn width_to_leave(site: Building, is_open: [Bool], space: Int) -> Int {
   range_list(0, site.doors.size).sum(at => width_at(site, is_open, space, at))
 }
 

@@ -6,6 +6,7 @@ import ./evacuation { Evacuation }
 import ./older { People, Survey }
 import ./overloads { Overload }
 import ./routes
+import ./shares
 import ./sharings
 
 pub data Trial {
@@ -113,6 +114,22 @@ pub fn Trial.run(
           result.flow.through,
           site.doors[overload.door],
         ))
+  }
+
+  // **A door whose exact share is a whole person or more over its capacity never passes,** unless
+  // people are directed.
+  claim result.is_directed() or every at, door in site.doors {
+    if shares.exact(site, loads, open_doors(site, closed), at)
+        .is_at_least(site.capacity(door) + 1) {
+      not result.passes() and result.overloads.any(overload => overload.door == at)
+    }
+  }
+
+  // **A door whose exact share is within its capacity is never overloaded.**
+  claim every at, door in site.doors {
+    if shares.exact(site, loads, open_doors(site, closed), at).is_at_most(site.capacity(door)) {
+      not result.overloads.any(overload => overload.door == at)
+    }
   }
 
   // **A stair never passes for more people than the stair factor allows,** directed or not.
