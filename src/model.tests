@@ -6,6 +6,8 @@ import server/scenarios { CommandResult, run_command, write_file }
 import ./building { Building }
 import ./inputs { Code, Measure, Plan }
 import ./main
+import ./older { People }
+import ./trials { Trial }
 
 // Spaces are named by their numbers, and the highest number is the outside.
 const outside = 5
@@ -170,8 +172,12 @@ fn Model.walk(self, closed: Int?) -> Walk {
   }
 
   walk.escaped = arrived[outside]
-  walk.overloaded = @listed_doors().filter(door => walk.counts[door] > @capacity(door))
+  walk.overloaded = @over_capacity(walk.counts)
   walk
+}
+
+fn Model.over_capacity(self, counts: [Int]) -> List<Int> {
+  @listed_doors().filter(door => counts[door] > @capacity(door))
 }
 
 fn Walk.passes(self) -> Bool { @overloaded.is_empty() and @stuck.is_empty() }
@@ -224,8 +230,31 @@ fn change(counts: [Int], by_width: [Int]) -> Int {
   List.filled_by(counts.size, door => (counts[door] - by_width[door]).abs()).sum()
 }
 
-// Adds one person by the way that adds least to the change, which may turn others back at a door.
-fn Model.add_person(self, walk: Walk, usable: [Int], counts: [Int], room: Int) -> List<Int>? {
+// The fewest and the most people that each door may carry.
+data Bounds { least: List<Int>, most: List<Int> }
+
+fn Bounds.allow(self, counts: [Int]) -> Bool {
+  List
+    .filled_by(counts.size, at => @least[at] <= counts[at] <= @most[at])
+    .all(is_within => is_within)
+}
+
+fn Model.capacities(self) -> List<Int> { List.filled_by(@doors.size, at => @capacity(at)) }
+
+// Each person that a door is short of its least outweighs any change.
+fn Bounds.cost(self, counts: [Int], start: [Int]) -> (Int, Int) {
+  (List.filled_by(counts.size, at => max(@least[at] - counts[at], 0)).sum(), change(counts, start))
+}
+
+// Adds one person by the way that adds least to the cost, which may turn others back at a door.
+fn Model.add_person(
+  self,
+  walk: Walk,
+  bounds: Bounds,
+  usable: [Int],
+  counts: [Int],
+  room: Int,
+) -> List<Int>? {
   var best = List<List<Int>?>.filled(outside + 1, none)  // the counts, if they walk to each place
   best[room] = copy counts
   for _ in 0..outside {
@@ -234,9 +263,10 @@ fn Model.add_person(self, walk: Walk, usable: [Int], counts: [Int], room: Int) -
       for (from, to, step) in [(door.from, door.to, 1), (door.to, door.from, -1)] {
         var next = best[from] else continue
         next[at] += step
-        is_better =
-          best[to].map(known => change(next, walk.counts) < change(known, walk.counts)) else true
-        if is_better and 0 <= next[at] <= @capacity(at) { best[to] = next }
+        is_better = best[to].map(
+          known => bounds.cost(next, walk.counts) < bounds.cost(known, walk.counts)
+        ) else true
+        if is_better and 0 <= next[at] <= bounds.most[at] { best[to] = next }
       }
     }
   }
@@ -244,24 +274,83 @@ fn Model.add_person(self, walk: Walk, usable: [Int], counts: [Int], room: Int) -
   best[outside]
 }
 
-// Returns the least change of any sharing that fits, if there is one.
-fn Model.least_change(self, walk: Walk) -> Int? {
+// Returns the least change of any sharing that's within the bounds, if there is one.
+fn Model.least_change(self, walk: Walk, bounds: Bounds) -> Int? {
   usable = @usable_doors(walk.closed)
   var counts = List.filled(@doors.size, 0)
   for room in @spaces_with_routes(walk.closed) {
-    for _ in 0..@load(room) { counts = try @add_person(walk, usable, counts, room) }
+    for _ in 0..@load(room) { counts = try @add_person(walk, bounds, usable, counts, room) }
   }
 
-  change(counts, walk.counts)
+  if bounds.allow(counts) { change(counts, walk.counts) } else { none }
 }
 
-fn Model.is_fitting_sharing(self, closed: Int?, counts: [Int]) -> Bool {
+fn Model.is_sharing(self, closed: Int?, counts: [Int]) -> Bool {
   doors = @listed_doors()
-  doors.all(at => 0 <= counts[at] <= @capacity(at) and (counts[at] == 0 or @is_usable(closed, at)))
+  doors.all(at => counts[at] == 0 or @is_usable(closed, at))
     and @spaces_with_routes(closed).all(space => {
       @load(space) + doors.filter(at => @doors[at].to == space).sum(at => counts[at])
         == doors.filter(at => @doors[at].from == space).sum(at => counts[at])
     })
+}
+
+// Returns each door's exact share, rounded down and up. People are cut into so many parts that
+// every division is exact.
+fn Model.shares(self, closed: Int?) -> Bounds {
+  usable = @usable_doors(closed)
+  widths = List.filled_by(outside, space => {
+    usable.filter(at => @doors[at].from == space).sum(at => @doors[at].width)
+  })
+
+  var person = 1
+  for space in @spaces_with_routes(closed) { person *= widths[space] }
+
+  var parts = List.filled(@doors.size, 0)
+  for at in usable {
+    space = @doors[at].from
+    arrived = usable.filter(other => @doors[other].to == space).sum(other => parts[other])
+    parts[at] = (@load(space) * person + arrived) / widths[space] * @doors[at].width
+  }
+
+  Bounds { least: parts.map(part => part / person), most: parts.map(part => part.ceil_div(person)) }
+}
+
+// The report doesn't give every count of a case with an exit unavailable, so this asks the program.
+fn Model.program_counts(self, closed: Int?) -> List<Int> {
+  site = Building.new(@plan(), @code()) catch _ { panic("the plan was accepted") }
+  loads = @listed_spaces().map(space => People(@load(space)))
+  listed = @listed_doors()
+  trial = Trial.run(site, loads, closed.map(exit => listed.find(exit) else panic("an exit")))
+
+  var counts = List.filled(@doors.size, 0)
+  for row, at in listed { counts[at] = trial.flow.through[row] }
+
+  counts
+}
+
+// Where a case's counts come from, in the order that NOTES.md tries them.
+type Source = first_counts | fitting_sharing | rounded_shares
+
+fn Model.source(self, walk: Walk) -> Source {
+  shares = @shares(walk.closed)
+  if walk.overloaded == @over_capacity(shares.least) { return :first_counts }
+  fitting = Bounds { ..shares, most: @capacities() }
+  if @least_change(walk, fitting) is none { :rounded_shares } else { :fitting_sharing }
+}
+
+// In a tie any sharing will do, so this takes the program's, once it's shown to be one of the best.
+fn Model.correct(self, walk: Walk) -> Walk {
+  shares = @shares(walk.closed)
+  bounds = match @source(walk) {
+    :first_counts => return walk
+    :fitting_sharing => Bounds { ..shares, most: @capacities() }
+    :rounded_shares => shares
+  }
+
+  counts = @program_counts(walk.closed)
+  expect @is_sharing(walk.closed, counts) and bounds.allow(counts)
+  expect change(counts, walk.counts) == @least_change(walk, bounds)
+  Walk { ..walk, counts, overloaded: @over_capacity(counts) }
 }
 
 // Returns the counts by width, as the report's `Directed` lines for this case amend them.
@@ -281,10 +370,13 @@ fn Walk.directed_counts(self, report: Str) -> List<Int> {
 // In a tie any sharing will do, so this takes the report's, once it's shown to be one of the best.
 fn Model.direct(self, walk: Walk, report: Str) -> Walk {
   if walk.overloaded.is_empty() { return walk }
-  least = @least_change(walk) else return Walk { ..walk, bottlenecks: @bottlenecks(walk.closed) }
+  fitting = Bounds { least: List.filled(@doors.size, 0), most: @capacities() }
+  least = @least_change(walk, fitting)
+    else return Walk { ..walk, bottlenecks: @bottlenecks(walk.closed) }
 
   counts = walk.directed_counts(report)
-  expect @is_fitting_sharing(walk.closed, counts) and change(counts, walk.counts) == least
+  expect @is_sharing(walk.closed, counts) and fitting.allow(counts)
+  expect change(counts, walk.counts) == least
   Walk { ..walk, counts, overloaded: [], instead_of: walk.counts }
 }
 
@@ -386,6 +478,16 @@ fn Model.overlooked(self, walks: [Walk]) -> Text {
   "Doors that the older check overlooked\n" + if lines.is_empty() { "  None\n" } else { lines }
 }
 
+// With every exit open, and then with each one unavailable.
+fn Model.walks(self) -> List<Walk> {
+  var walks: List<Walk> = [@walk(none)]
+  for at in @listed_doors() {
+    if @doors[at].to == outside { walks.push(@walk(at)) }
+  }
+
+  walks
+}
+
 // `directed_report` is what the command printed, if it was given `--directed`.
 fn Model.expected(self, directed_report: Str? = none) -> CommandResult {
   if not @has_rooms() {
@@ -393,11 +495,7 @@ fn Model.expected(self, directed_report: Str? = none) -> CommandResult {
     return CommandResult { exit_code: 2, stderr }
   }
 
-  var walks: List<Walk> = [@walk(none)]
-  for at in @listed_doors() {
-    if @doors[at].to == outside { walks.push(@walk(at)) }
-  }
-
+  var walks = @walks().map(walk => @correct(walk))
   if directed_report is some(report) { walks = walks.map(walk => @direct(walk, report)) }
 
   failed = walks.filter(walk => not walk.passes())
@@ -484,6 +582,54 @@ test "directing agrees with the model in plans that have a few narrow doors" wit
   cases =
     reports.flat_map(report => report.split_text("\n\n").map(case => case.count("Bottleneck: ")))
   expect cases.any(bottlenecks => bottlenecks >= 2)
+}
+
+// The first three spaces are small rooms, and each has doors to the other two, which have exits
+// that are within a person or two of their shares. So rounding often decides a verdict.
+fn close_model(seed: Int) -> Model {
+  var rng = random.new(u64(seed)), doors = List<Door>()
+  var spaces = [Space { area: 0, use: :office, rank: 0 }; 5]
+  for room in 0..3 {
+    spaces[room].area = 1 + rng.below(7)
+    for to in [3, 4] {
+      doors.push(Door { from: room, to, width: 30 + rng.below(8), stair: false })
+    }
+  }
+
+  half = spaces.sum(space => space.area) / 2
+  for from in [3, 4] {
+    stair = rng.below(2) == 0
+    width = half * (if stair { 4 } else { 3 }) + rng.below(7)
+    doors.push(Door { from, to: outside, width, stair })
+  }
+
+  for _ in 0..rng.below(4) {
+    from = rng.below(outside)
+    to = from + 1 + rng.below(outside - from)
+    doors.push(Door { from, to, width: 1 + rng.below(30), stair: rng.below(3) == 0 })
+  }
+
+  rng.shuffle(edit doors)
+  Model { spaces, doors, area_per_person: [1, 1], width_per_person: 3, stair_width_per_person: 4 }
+}
+
+test "the report agrees with the model in plans whose verdicts are close" with scenarios {
+  set_time_limit(120s)
+  var sources = List<Source>()
+  scenarios.run(main.main, autostart: false, () => {
+    for seed in 0..600 {
+      model = close_model(seed)
+      write_file("code", json.encode(model.code()))
+      write_file("plan", json.encode(model.plan()))
+      expect run_command("code plan") == model.expected()
+
+      directed = run_command("--directed code plan")
+      expect directed == model.expected(directed.stdout)
+      sources += model.walks().map(walk => model.source(walk))
+    }
+  })
+
+  for source in Source.all { expect sources.count(found => found == source) >= 50 }
 }
 
 test "a plan is refused exactly when it has no rooms or a door leads back to itself" (
