@@ -1,11 +1,13 @@
-// Searches for the counts that keep every door within its limit, and differ least from the split by
-// width. That's a minimum-cost flow. lib/graph has one, but its counts stop at 2^32.
+// Searches for the counts that keep every door within its range, and differ least from those that
+// it starts with. That's a minimum-cost flow. lib/graph has one, but its counts stop at 2^32.
 //
-// Each door's count is first cut to its limit, which leaves a surplus of people before the door and
-// a shortage beyond it. Each round then moves surpluses to shortages by the cheapest paths, as many
-// people at a time as a path has room for. So the work depends on the plan and not on the crowd.
+// Each door's count is first brought into its range, which leaves a surplus of people on one side
+// of the door and a shortage on the other. Each round then moves surpluses to shortages by the
+// cheapest paths, as many people at a time as a path has room for. So the work depends on the plan
+// and not on the crowd.
 import ./building { Building }
 import ./older { People }
+import ./sharings { Range }
 
 pub type Proposal =
   // A count for each door, and the final prices, which show that no other counts change less.
@@ -13,20 +15,20 @@ pub type Proposal =
   // Whether each space, and the outside, is in the smallest set that has the greatest shortfall.
   | trapped(List<Bool>)
 
-// `limits` and `by_width` have a number for each door. A door that can't be used has a limit of 0.
-pub fn propose(site: Building, limits: [People], by_width: [People]) -> Proposal {
-  var search = Search.new(site, limits, by_width)
+// `ranges` and `start` have an item for each door. A door that can't be used may only carry 0.
+pub fn propose(site: Building, ranges: [Range], start: [People]) -> Proposal {
+  var search = Search.new(site, ranges, start)
   while search.surplus.any(people => people > 0) {
     depths = search.explore()
 
-    // Whatever is in reach of a surplus then has full doors leading out, and empty ones leading in.
+    // Whatever is in reach of a surplus then has the most leading out, and the least leading in.
     if not search.fill_shortages(depths) { return :trapped(depths.map(depth => depth is not none)) }
   }
 
   :counts(search.tallies.map(tally => tally.count), search.prices)
 }
 
-data Tally { count: People, limit: People, by_width: People }
+data Tally { count: People, range: Range, start: People }
 
 // Moving someone forward through a door adds one to its count. Moving them back takes one off.
 data Move { door: Size, from: Size, to: Size, is_forward: Bool }
@@ -37,10 +39,11 @@ fn Move.reversed(self) -> Move {
 
 // Returns what each person moved adds to the change, and how many can be moved at that cost.
 fn Tally.offer(self, is_forward: Bool) -> (Int, People) {
+  Range { least, most } = @range
   if is_forward {
-    if @count < @by_width { (-1, min(@by_width, @limit) - @count) } else { (1, @limit - @count) }
+    if @count < @start { (-1, min(@start, most) - @count) } else { (1, most - @count) }
   } else {
-    if @count > @by_width { (-1, @count - @by_width) } else { (1, @count) }
+    if @count > @start { (-1, @count - max(@start, least)) } else { (1, @count - least) }
   }
 }
 
@@ -52,7 +55,7 @@ type Search {
   prices: List<Int>,   // No move that has room costs less than the fall in price along it.
 }
 
-fn Search.new(site: Building, limits: [People], by_width: [People]) -> Search {
+fn Search.new(site: Building, ranges: [Range], start: [People]) -> Search {
   places = site.outside() + 1
   var search = Search {
     tallies: [],
@@ -62,10 +65,11 @@ fn Search.new(site: Building, limits: [People], by_width: [People]) -> Search {
   }
 
   for at, door in site.doors {
-    count = min(by_width[at], limits[at])
-    search.tallies.push(Tally { count, limit: limits[at], by_width: by_width[at] })
-    search.surplus[door.from] += by_width[at] - count
-    search.surplus[door.to] -= by_width[at] - count
+    range = ranges[at]
+    count = start[at].clamp(range.least, range.most)
+    search.tallies.push(Tally { count, range, start: start[at] })
+    search.surplus[door.from] += start[at] - count
+    search.surplus[door.to] -= start[at] - count
 
     forward = Move { door: at, from: door.from, to: door.to, is_forward: true }
     search.moves_from[door.from].push(forward)

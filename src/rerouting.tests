@@ -6,7 +6,11 @@ fn proposal(spaces: [(Str, Int)], doors: [(Str, Str, Int)]) -> Proposal {
   site = sketch.build(spaces, doors)
   loads = spaces.map(((_, load)) => People(load))
   by_width = evacuation.evacuate(site, loads, List.filled(doors.size, true))
-  propose(site, site.doors.map(door => People(site.capacity(door))), by_width.through)
+  propose(
+    site,
+    site.doors.map(door => Range { least: 0, most: site.capacity(door) }),
+    by_width.through,
+  )
 }
 
 fn counts(spaces: [(Str, Int)], doors: [(Str, Str, Int)]) -> List<People>? {

@@ -1,9 +1,12 @@
-// What a sharing is, for the claims about directing. None of this is built.
+// What a sharing is. Apart from Range, this is only for claims, and isn't built.
 import ./building { Building }
 import ./evacuation { Evacuation }
 import ./older { People }
 import ./overloads
 import ./routes
+
+// The fewest and the most people that a door may carry.
+pub data Range { least: People, most: People } where least <= most
 
 // Whether this takes everyone who has a route to an open exit, along declared routes.
 pub spec fn is_sharing(flow: Evacuation, site: Building, loads: [People], is_open: [Bool]) -> Bool {
@@ -108,13 +111,13 @@ proof fn only_its_ends_count(site: Building, through: [People], prices: [Int], a
   if end > 0 { only_its_ends_count(site, through, prices, at, end - 1) }
 }
 
-// The sum, over all doors, of how far each count is from its count by width.
-pub spec fn change(through: [People], by_width: [People]) -> Int {
-  range_list(0, by_width.size).sum(at => change_at(through, by_width, at))
+// The sum, over all doors, of how far each count is from where it started.
+pub spec fn change(through: [People], start: [People]) -> Int {
+  range_list(0, start.size).sum(at => change_at(through, start, at))
 }
 
-pub spec fn change_at(through: [People], by_width: [People], at: Int) -> Int {
-  ((through.get(at) else 0) - (by_width.get(at) else 0)).abs()
+pub spec fn change_at(through: [People], start: [People], at: Int) -> Int {
+  ((through.get(at) else 0) - (start.get(at) else 0)).abs()
 }
 
 pub spec fn changes_least(
@@ -129,6 +132,11 @@ pub spec fn changes_least(
       change(through, by_width) <= change(other.through, by_width)
     }
   }
+}
+
+pub spec fn is_within(through: [People], ranges: [Range]) -> Bool {
+  through.size == ranges.size
+    and every door, range in ranges { range.least <= through[door] <= range.most }
 }
 
 pub proof fn all_earn_the_same(
