@@ -3,6 +3,8 @@
 import ./building { Building }
 import ./evacuation
 import ./older { People }
+import ./routes
+import ./sharings { Range }
 
 // A number of people, which is `part` over `whole`.
 pub spec data Fraction { part: Int, whole: Int } where whole > 0
@@ -46,4 +48,73 @@ spec fn gathered(
   earlier = gathered(site, loads, is_open, space, end - 1)
   if site.doors[end - 1].to != space { return earlier }
   earlier.plus(exact(site, loads, is_open, end - 1))
+}
+
+// Whether these are the share rounded down and up. One that's within a millionth of a whole number
+// may be taken as that number.
+pub spec fn Fraction.rounds_to(self, range: Range) -> Bool {
+  not @is_at_least(range.least + 1)
+    and not @is_at_most(range.most - 1)
+    and (range.least * 1_000_000 - 1) * @whole <= @part * 1_000_000
+    and @part * 1_000_000 <= (range.most * 1_000_000 + 1) * @whole
+}
+
+// Returns each door's exact share, rounded down and up.
+pub fn rounded(site: Building, loads: [People], is_open: [Bool]) -> List<Range> {
+  require loads.size == site.spaces.size and is_open.size == site.doors.size
+  claim result.size == site.doors.size
+  claim every door, range in result { exact(site, loads, is_open, door).rounds_to(range) }
+
+  has_route = routes.spaces_leading_to(site, is_open, site.outside())
+  var total_widths = List.filled(loads.size, i128(0))
+  for at, door in site.doors {
+    if is_open[at] and has_route[door.to] { total_widths[door.from] += door.width.units }
+  }
+
+  var gathering = loads.map(load => Estimate.of(load)), ranges = List<Range>()
+  for at, door in site.doors {
+    share = if is_open[at] and has_route[door.to] {
+      gathering[door.from].times(door.width.units, total_widths[door.from])
+    } else {
+      Estimate.of(0)
+    }
+
+    if door.to != site.outside() { gathering[door.to] = gathering[door.to].plus(share) }
+    ranges.push(share.rounded())
+  }
+
+  ranges
+}
+
+// Exact fractions would grow longer with every space along a route, so a share is only narrowed
+// down, to between two counts of these parts of a person. The largest crowd just fits in an i128.
+const parts_per_person: i128 = 0x1_0000_0000_0000_0000
+
+// Each door adds at most two parts to the gap, so it would take trillions to reach a millionth.
+data Estimate { low: i128, high: i128 }
+  where 0 <= low <= high and high - low <= parts_per_person / 1_000_000
+
+fn Estimate.of(people: People) -> Estimate {
+  Estimate { low: people * parts_per_person, high: people * parts_per_person }
+}
+
+fn Estimate.plus(self, other: Estimate) -> Estimate {
+  Estimate { low: @low + other.low, high: @high + other.high }
+}
+
+fn Estimate.times(self, part: i128, whole: i128) -> Estimate {
+  require 0 < part <= whole
+
+  Estimate {
+    low: @low.mul_div(part, whole, :floor) else never,
+    high: @high.mul_div(part, whole, :ceiling) else never,
+  }
+}
+
+// If a whole number is in the gap, the share may be exactly that, so it's taken to be.
+fn Estimate.rounded(self) -> Range {
+  Range {
+    least: Int(@high / parts_per_person),
+    most: Int((@low + (parts_per_person - 1)) / parts_per_person),
+  }
 }
