@@ -4,7 +4,6 @@ import ./building { Building }
 import ./evacuation { Evacuation }
 import ./nearest
 import ./older { People }
-import ./routes
 import ./sharings { Range }
 
 pub type Outcome = directed(Evacuation) | too_small(List<Bottleneck>)
@@ -28,7 +27,7 @@ pub fn find(site: Building, loads: [People], is_open: [Bool], by_width: Evacuati
       and every bottleneck in found { bottleneck.is_real(site, loads, is_open) }
   }
 
-  ranges = door_limits(site, is_open).map(most => Range { least: 0, most })
+  ranges = nearest.door_limits(site, is_open).map(most => Range { least: 0, most })
   match nearest.find(site, loads, is_open, ranges, by_width) {
     :found(flow) => :directed(flow)
     :trapped(is_trapped) => :too_small(bottlenecks.among(site, loads, is_open, is_trapped))
@@ -45,23 +44,4 @@ pub fn has_room(site: Building, flow: Evacuation) -> Bool {
   }
 
   true
-}
-
-// Returns each door's capacity, or 0 if it's closed or has no route beyond it.
-fn door_limits(site: Building, is_open: [Bool]) -> List<People> {
-  claim result.size == site.doors.size
-  claim every at, door in site.doors {
-    result[at]
-      == if evacuation.is_usable(site, is_open, at) {
-        door.width.units / site.per_person(door)
-      } else {
-        0
-      }
-  }
-
-  has_route = routes.spaces_leading_to(site, is_open, site.outside())
-  List.filled_by(site.doors.size, at => {
-    door = site.doors[at]
-    if is_open[at] and has_route[door.to] { site.capacity(door) } else { 0 }
-  })
 }

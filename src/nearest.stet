@@ -5,6 +5,7 @@ import ./evacuation { Evacuation }
 import ./older { People }
 import ./rerouting
 import ./sharings { Range }
+import ./routes
 
 pub type Nearest =
   | found(Evacuation)
@@ -147,4 +148,23 @@ fn is_best_count(count: People, range: Range, start: People, fall: Int) -> Bool 
   range.least <= count <= range.most
     and (count == range.most or cost_of_next >= fall)
     and (count == range.least or cost_of_last <= fall)
+}
+
+// Returns each door's capacity, or 0 if it's closed or has no route beyond it.
+pub fn door_limits(site: Building, is_open: [Bool]) -> List<People> {
+  claim result.size == site.doors.size
+  claim every at, door in site.doors {
+    result[at]
+      == if evacuation.is_usable(site, is_open, at) {
+        door.width.units / site.per_person(door)
+      } else {
+        0
+      }
+  }
+
+  has_route = routes.spaces_leading_to(site, is_open, site.outside())
+  List.filled_by(site.doors.size, at => {
+    door = site.doors[at]
+    if is_open[at] and has_route[door.to] { site.capacity(door) } else { 0 }
+  })
 }

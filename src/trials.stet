@@ -5,6 +5,7 @@ import ./directing
 import ./evacuation { Evacuation }
 import ./older { People, Survey }
 import ./overloads { Overload }
+import ./rounding
 import ./routes
 import ./shares
 import ./sharings
@@ -40,7 +41,7 @@ pub fn Trial.run(
 
   // **Without the option, nobody is directed and no bottleneck is named.** Nor with it, if the
   // split by width fits.
-  spec by_width = evacuation.evacuate(site, loads, open_doors(site, closed))
+  spec by_width = rounding.split_by_width(site, loads, open_doors(site, closed))
   claim if not may_direct or sharings.fits(by_width, site) {
     not result.is_directed() and result.bottlenecks.is_empty()
   }
@@ -155,7 +156,7 @@ pub fn Trial.run(
   }
 
   is_open = open_doors(site, closed)
-  var flow = evacuation.evacuate(site, loads, is_open), instead_of: List<People>? = none
+  var flow = rounding.split_by_width(site, loads, is_open), instead_of: List<People>? = none
   var too_small = List<Bottleneck>()
   if may_direct and not directing.has_room(site, flow) {
     match directing.find(site, loads, is_open, flow) {
