@@ -128,7 +128,7 @@ pub spec fn width_to_leave(site: Building, is_open: [Bool], space: Int) -> Int {
   range_list(0, site.doors.size).sum(at => width_at(site, is_open, space, at))
 }
 
-spec fn width_at(site: Building, is_open: [Bool], space: Int, door: Int) -> Int {
+pub spec fn width_at(site: Building, is_open: [Bool], space: Int, door: Int) -> Int {
   if is_usable(site, is_open, door) and site.doors[door].from == space {
     site.doors[door].width.units
   } else {

@@ -4,8 +4,8 @@ import ./building { Building }
 import ./evacuation { Evacuation }
 import ./older { People }
 import ./rerouting
-import ./sharings { Range }
 import ./routes
+import ./sharings { Range }
 
 pub type Nearest =
   | found(Evacuation)
@@ -44,10 +44,30 @@ pub fn find(
     and every door, range in ranges { evacuation.is_usable(site, is_open, door) or range.most == 0 }
 
   claim if result is :found(flow) { is_nearest(flow, site, loads, is_open, ranges, start) }
+  claim if result is :trapped(_) {
+    every flow: Evacuation {
+      not (sharings.is_sharing(flow, site, loads, is_open)
+        and sharings.is_within(flow.through, ranges))
+    }
+  }
 
   (through, prices) = match rerouting.propose(site, ranges, start.through) {
     :counts(counts, final_prices) => (counts, final_prices)
-    :trapped(is_trapped) => return :trapped(is_trapped)
+    :trapped(is_trapped) => {
+      if not is_trap(site, ranges, start.through, is_trapped) {
+        panic("the search gave up, though there may be a sharing within the ranges")
+      }
+
+      prove every other: Evacuation {
+        not (sharings.is_sharing(other, site, loads, is_open)
+          and sharings.is_within(other.through, ranges))
+      } by {
+        sharings.all_earn_the_same(start, other, site, loads, is_open, prices_of(is_trapped))
+        trap_earns_less(site, ranges, start.through, other.through, is_trapped)
+      }
+
+      return :trapped(is_trapped)
+    }
   }
 
   flow = evacuation.follow(site, loads, through)
@@ -148,6 +168,67 @@ fn is_best_count(count: People, range: Range, start: People, fall: Int) -> Bool 
   range.least <= count <= range.most
     and (count == range.most or cost_of_next >= fall)
     and (count == range.least or cost_of_last <= fall)
+}
+
+// Every sharing takes as many people out of a set of spaces as `start` does, less those that it
+// brings in. So none is within the ranges if they force that number down.
+fn is_trap(site: Building, ranges: [Range], start: [People], is_trapped: [Bool]) -> Bool {
+  require ranges.size == site.doors.size and start.size == ranges.size
+  require is_trapped.size == site.spaces.size + 1
+  claim result
+    == (range_list(0, ranges.size).sum(at => held_back(site, ranges, start, is_trapped, at)) > 0)
+
+  var people: i128 = 0
+  for at, door in site.doors {
+    invariant people
+      == range_list(0, at).sum(done => held_back(site, ranges, start, is_trapped, done))
+
+    if is_trapped[door.from] and not is_trapped[door.to] { people += start[at] - ranges[at].most }
+    if is_trapped[door.to] and not is_trapped[door.from] { people += ranges[at].least - start[at] }
+  }
+
+  people > 0
+}
+
+spec fn prices_of(is_trapped: [Bool]) -> [Int] {
+  is_trapped.map(flag => if flag { 1 } else { 0 })
+}
+
+// The fewest people that a door's range adds to the trapped spaces.
+spec fn held_back(
+  site: Building,
+  ranges: [Range],
+  start: [People],
+  is_trapped: [Bool],
+  at: Int,
+) -> Int {
+  door = site.doors.get(at) else return 0
+  range = ranges.get(at) else return 0
+  count = start.get(at) else return 0
+  if is_trapped.get(door.from) == is_trapped.get(door.to) { return 0 }
+  if is_trapped.get(door.from) == true { count - range.most } else { range.least - count }
+}
+
+proof fn trap_earns_less(
+  site: Building,
+  ranges: [Range],
+  start: [People],
+  others: [People],
+  is_trapped: [Bool],
+) {
+  require ranges.size == site.doors.size and start.size == ranges.size
+  require is_trapped.size == site.spaces.size + 1 and sharings.is_within(others, ranges)
+
+  spec prices = prices_of(is_trapped)
+  claim range_list(0, ranges.size).sum(at => held_back(site, ranges, start, is_trapped, at))
+    <= sharings.earnings(site, start, prices) - sharings.earnings(site, others, prices)
+
+  sum_le(
+    range_list(0, site.doors.size),
+    at => held_back(site, ranges, start, is_trapped, at),
+    at => sharings.earned_at(site, start, prices, at)
+      - sharings.earned_at(site, others, prices, at),
+  )
 }
 
 // Returns each door's capacity, or 0 if it's closed or has no route beyond it.

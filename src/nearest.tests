@@ -51,3 +51,20 @@ test "the check refuses a count that's below its least" {
   ranges = ranges_of([(0, 180), (0, 180), (0, 180), (51, 180), (0, 180)])
   expect not is_best(hall(), ranges, [50; 5], [50; 5], [0; 4])
 }
+
+test "the check refuses spaces that everyone could leave" {
+  (start, passage) = ([People(50); 5], [false, false, true, false])
+  expect is_trap(
+    hall(),
+    ranges_of([(0, 180), (21, 180), (0, 180), (0, 180), (0, 20)]),
+    start,
+    passage,
+  )
+  expect not is_trap(
+    hall(),
+    ranges_of([(0, 180), (20, 180), (0, 180), (0, 180), (0, 20)]),
+    start,
+    passage,
+  )
+  expect not is_trap(hall(), ranges_of([(0, 0); 5]), start, [false; 4])
+}

@@ -64,22 +64,54 @@ pub fn rounded(site: Building, loads: [People], is_open: [Bool]) -> List<Range> 
   require loads.size == site.spaces.size and is_open.size == site.doors.size
   claim result.size == site.doors.size
   claim every door, range in result { exact(site, loads, is_open, door).rounds_to(range) }
+  claim every door, range in result { evacuation.is_usable(site, is_open, door) or range.most == 0 }
 
   has_route = routes.spaces_leading_to(site, is_open, site.outside())
   var total_widths = List.filled(loads.size, i128(0))
   for at, door in site.doors {
+    invariant every space, total in total_widths {
+      total == range_list(0, at).sum(done => evacuation.width_at(site, is_open, space, done))
+    }
+
     if is_open[at] and has_route[door.to] { total_widths[door.from] += door.width.units }
   }
 
   var gathering = loads.map(load => Estimate.of(load)), ranges = List<Range>()
   for at, door in site.doors {
-    share = if is_open[at] and has_route[door.to] {
-      gathering[door.from].times(door.width.units, total_widths[door.from])
-    } else {
-      Estimate.of(0)
+    invariant gathering.size == loads.size
+      and every space, crowd in gathering { crowd.holds(gathered(site, loads, is_open, space, at)) }
+
+    invariant ranges.size == at
+      and every done, range in ranges { exact(site, loads, is_open, done).rounds_to(range) }
+
+    var share = Estimate.of(0)
+    if is_open[at] and has_route[door.to] {
+      (crowd, total) = (gathering[door.from], total_widths[door.from])
+      share = crowd.times(door.width.units, total)
+      proof product_holds(
+        crowd,
+        gathered(site, loads, is_open, door.from, at),
+        door.width.units,
+        total,
+        share,
+      )
     }
 
-    if door.to != site.outside() { gathering[door.to] = gathering[door.to].plus(share) }
+    spec exact_share = exact(site, loads, is_open, at)
+    prove share.holds(exact_share)
+    proof rounding_holds(share, exact_share)
+    if door.to != site.outside() {
+      crowd = gathering[door.to].plus(share)
+      proof sum_holds(
+        gathering[door.to],
+        gathered(site, loads, is_open, door.to, at),
+        share,
+        exact_share,
+        crowd,
+      )
+      gathering[door.to] = crowd
+    }
+
     ranges.push(share.rounded())
   }
 
@@ -93,6 +125,10 @@ const parts_per_person: i128 = 0x1_0000_0000_0000_0000
 // Each door adds at most two parts to the gap, so it would take trillions to reach a millionth.
 data Estimate { low: i128, high: i128 }
   where 0 <= low <= high and high - low <= parts_per_person / 1_000_000
+
+spec fn Estimate.holds(self, share: Fraction) -> Bool {
+  @low * share.whole <= share.part * parts_per_person <= @high * share.whole
+}
 
 fn Estimate.of(people: People) -> Estimate {
   Estimate { low: people * parts_per_person, high: people * parts_per_person }
@@ -117,4 +153,32 @@ fn Estimate.rounded(self) -> Range {
     least: Int(@high / parts_per_person),
     most: Int((@low + (parts_per_person - 1)) / parts_per_person),
   }
+}
+
+proof fn sum_holds(a: Estimate, exact_a: Fraction, b: Estimate, exact_b: Fraction, sum: Estimate) {
+  require a.holds(exact_a) and b.holds(exact_b)
+  require sum.low == a.low + b.low and sum.high == a.high + b.high
+  claim sum.holds(exact_a.plus(exact_b))
+}
+
+proof fn product_holds(
+  crowd: Estimate,
+  exact_crowd: Fraction,
+  part: Int,
+  whole: Int,
+  share: Estimate,
+) {
+  require crowd.holds(exact_crowd) and part > 0 and whole > 0
+  require share.low * whole <= crowd.low * part and crowd.high * part <= share.high * whole
+  claim share.holds(exact_crowd.times(part, whole))
+
+  prove share.low * whole * exact_crowd.whole <= crowd.low * part * exact_crowd.whole
+  prove crowd.low * exact_crowd.whole * part <= exact_crowd.part * parts_per_person * part
+  prove exact_crowd.part * parts_per_person * part <= crowd.high * exact_crowd.whole * part
+  prove crowd.high * part * exact_crowd.whole <= share.high * whole * exact_crowd.whole
+}
+
+proof fn rounding_holds(share: Estimate, exact_share: Fraction) {
+  require share.holds(exact_share)
+  claim exact_share.rounds_to(share.rounded())
 }
