@@ -4,21 +4,78 @@ import ./building { Building }
 import ./evacuation { Evacuation }
 import ./nearest
 import ./older { People }
+import ./overloads
 import ./shares
 import ./sharings { Range }
+
+// Whether these counts overload just the doors that are too narrow for their shares.
+pub spec fn may_stand(flow: Evacuation, site: Building, rounded: [Range]) -> Bool {
+  flow.through.size == site.doors.size
+    and rounded.size == site.doors.size
+    and every at, door in site.doors {
+      overloads.is_too_narrow(site, door, flow.through[at])
+        == overloads.is_too_narrow(site, door, rounded[at].least)
+    }
+}
+
+// Whether this sharing fits, and gives every door at least its share rounded down.
+pub spec fn fits_with_shares(
+  flow: Evacuation,
+  site: Building,
+  loads: [People],
+  is_open: [Bool],
+  rounded: [Range],
+) -> Bool {
+  sharings.is_fitting_sharing(flow, site, loads, is_open)
+    and rounded.size == site.doors.size
+    and every door, share in rounded { share.least <= flow.through[door] }
+}
+
+pub spec fn none_fits_with_shares(
+  site: Building,
+  loads: [People],
+  is_open: [Bool],
+  rounded: [Range],
+) -> Bool {
+  every flow: Evacuation { not fits_with_shares(flow, site, loads, is_open, rounded) }
+}
 
 pub fn split_by_width(site: Building, loads: [People], is_open: [Bool]) -> Evacuation {
   require loads.size == site.spaces.size and is_open.size == site.doors.size
   claim sharings.is_sharing(result, site, loads, is_open)
 
+  // **The first counts stand** if they overload just the doors that are too narrow.
+  spec first_counts = evacuation.evacuate(site, loads, is_open)
+  spec door_shares = shares.rounded(site, loads, is_open)
+  claim if may_stand(first_counts, site, door_shares) { result == first_counts }
+
+  // Otherwise, if some sharing fits and gives every door its share, **the nearest is used.**
+  claim may_stand(first_counts, site, door_shares) or every other: Evacuation {
+    if fits_with_shares(other, site, loads, is_open, door_shares) {
+      fits_with_shares(result, site, loads, is_open, door_shares)
+        and sharings.change(result.through, first_counts.through)
+          <= sharings.change(other.through, first_counts.through)
+    }
+  }
+
+  // If none does, **each share is rounded up or down,** as near to the first counts as can be.
+  claim may_stand(first_counts, site, door_shares)
+    or fits_with_shares(result, site, loads, is_open, door_shares)
+    or nearest.is_nearest(result, site, loads, is_open, door_shares, first_counts)
+
+  // Whichever it is, a door that's too narrow is overloaded, and one with room for its share isn't.
+  claim every at, door in site.doors {
+    if overloads.is_too_narrow(site, door, result.through[at]) {
+      overloads.is_too_narrow(site, door, door_shares[at].most)
+    } else {
+      not overloads.is_too_narrow(site, door, door_shares[at].least)
+    }
+  }
+
   first = evacuation.evacuate(site, loads, is_open)
   rounded = shares.rounded(site, loads, is_open)
-  if stands(site, first.through, rounded) { return first }
-
-  if fitting_ranges(rounded, nearest.door_limits(site, is_open)) is some(ranges)
-      and nearest.find(site, loads, is_open, ranges, first) is :found(flow) {
-    return flow
-  }
+  if stands(first, site, rounded) { return first }
+  if nearest_that_fits(site, loads, is_open, rounded, first) is some(flow) { return flow }
 
   // A flow that meets whole bounds in fractions, as the exact shares do, can do so in whole people.
   :found(flow) = nearest.find(site, loads, is_open, rounded, first) else {
@@ -28,27 +85,54 @@ pub fn split_by_width(site: Building, loads: [People], is_open: [Bool]) -> Evacu
   flow
 }
 
-// Whether these counts overload just the doors that are too narrow for their shares.
-fn stands(site: Building, counts: [People], rounded: [Range]) -> Bool {
-  require counts.size == site.doors.size and rounded.size == site.doors.size
+fn stands(flow: Evacuation, site: Building, rounded: [Range]) -> Bool {
+  require flow.through.size == site.doors.size and rounded.size == site.doors.size
+  claim result == may_stand(flow, site, rounded)
 
   for at, door in site.doors {
     capacity = site.capacity(door)
-    if (counts[at] > capacity) != (rounded[at].least > capacity) { return false }
+    if (flow.through[at] > capacity) != (rounded[at].least > capacity) { return false }
   }
 
   true
 }
 
-// Returns the range from each door's share, rounded down, to its limit, unless one is too narrow.
-fn fitting_ranges(rounded: [Range], limits: [People]) -> List<Range>? {
-  require limits.size == rounded.size
+fn nearest_that_fits(
+  site: Building,
+  loads: [People],
+  is_open: [Bool],
+  rounded: [Range],
+  first: Evacuation,
+) -> Evacuation? {
+  require rounded.size == site.doors.size
+  proved require sharings.is_sharing(first, site, loads, is_open)
+  claim if result is some(flow) { fits_with_shares(flow, site, loads, is_open, rounded) }
+  claim every other: Evacuation {
+    if fits_with_shares(other, site, loads, is_open, rounded) {
+      result is some(flow)
+        and sharings.change(flow.through, first.through)
+          <= sharings.change(other.through, first.through)
+    }
+  }
 
+  limits = nearest.door_limits(site, is_open)
   var ranges = List<Range>()
   for at, share in rounded {
+    invariant ranges.size == at and every done, range in ranges {
+      range.least == rounded[done].least and range.most == limits[done]
+    }
+
     if share.least > limits[at] { return none }
     ranges.push(Range { least: share.least, most: limits[at] })
   }
 
-  ranges
+  prove every other: Evacuation {
+    if sharings.is_sharing(other, site, loads, is_open) {
+      fits_with_shares(other, site, loads, is_open, rounded)
+        == sharings.is_within(other.through, ranges)
+    }
+  }
+
+  :found(flow) = nearest.find(site, loads, is_open, ranges, first) else return none
+  flow
 }

@@ -74,13 +74,20 @@ pub fn Trial.run(
     bottleneck.is_real(site, loads, open_doors(site, closed))
   }
 
-  // Unless it's directed, **each crowd divides by width** between the doors that still lead out.
-  claim result.is_directed() or every space in 0..loads.size {
+  // **Unless it's directed, the counts are the split by width.**
+  claim result.is_directed() or result.flow == by_width
+
+  // Where the first counts stand, **each crowd divides by width** between the doors that still lead
+  // out.
+  spec rounded = shares.rounded(site, loads, open_doors(site, closed))
+  spec stands =
+    rounding.may_stand(evacuation.evacuate(site, loads, open_doors(site, closed)), site, rounded)
+  claim result.is_directed() or not stands or every space in 0..loads.size {
     evacuation.divides_by_width(site, open_doors(site, closed), result.flow.through, space)
   }
 
   // **With no stairs, no door is skipped.** Nor is one if every door out of its space is a stair.
-  claim result.is_directed() or every space in 0..loads.size {
+  claim result.is_directed() or not stands or every space in 0..loads.size {
     if evacuation.has_one_factor(site, space) {
       evacuation.divides_by_width_alone(site, open_doors(site, closed), result.flow.through, space)
     }
@@ -103,9 +110,17 @@ pub fn Trial.run(
 
   claim overloads.is_in_order(result.overloads.map(overload => overload.door), site.doors.size)
 
-  // **Rounding never fails a door.** Its crowd was too large for that space's doors together, or
-  // else their factors differ and its share was too large before any rounding up.
+  // **Rounding up fails a door only if no sharing fits** that gives every door its share, and only
+  // if the first counts don't stand.
   claim every overload in result.overloads {
+    overloads.is_too_narrow(site, site.doors[overload.door], rounded[overload.door].least)
+      or (not stands
+        and rounding.none_fits_with_shares(site, loads, open_doors(site, closed), rounded))
+  }
+
+  // Where they do, an overloaded door's crowd was too large for that space's doors together, or
+  // else their factors differ and its share was too large before any rounding up.
+  claim not stands or every overload in result.overloads {
     evacuation.leaving(site, result.flow.through, site.doors[overload.door].from)
         > evacuation.room_to_leave(site, open_doors(site, closed), site.doors[overload.door].from)
       or (not evacuation.has_one_factor(site, site.doors[overload.door].from)
