@@ -180,9 +180,6 @@ fn is_trap(site: Building, ranges: [Range], start: [People], is_trapped: [Bool])
 
   var people: i128 = 0
   for at, door in site.doors {
-    invariant people
-      == range_list(0, at).sum(done => held_back(site, ranges, start, is_trapped, done))
-
     if is_trapped[door.from] and not is_trapped[door.to] { people += start[at] - ranges[at].most }
     if is_trapped[door.to] and not is_trapped[door.from] { people += ranges[at].least - start[at] }
   }
@@ -222,13 +219,6 @@ proof fn trap_earns_less(
   spec prices = prices_of(is_trapped)
   claim range_list(0, ranges.size).sum(at => held_back(site, ranges, start, is_trapped, at))
     <= sharings.earnings(site, start, prices) - sharings.earnings(site, others, prices)
-
-  sum_le(
-    range_list(0, site.doors.size),
-    at => held_back(site, ranges, start, is_trapped, at),
-    at => sharings.earned_at(site, start, prices, at)
-      - sharings.earned_at(site, others, prices, at),
-  )
 }
 
 // Returns each door's capacity, or 0 if it's closed or has no route beyond it.

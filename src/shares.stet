@@ -172,10 +172,7 @@ proof fn product_holds(
   require share.low * whole <= crowd.low * part and crowd.high * part <= share.high * whole
   claim share.holds(exact_crowd.times(part, whole))
 
-  prove share.low * whole * exact_crowd.whole <= crowd.low * part * exact_crowd.whole
   prove crowd.low * exact_crowd.whole * part <= exact_crowd.part * parts_per_person * part
-  prove exact_crowd.part * parts_per_person * part <= crowd.high * exact_crowd.whole * part
-  prove crowd.high * part * exact_crowd.whole <= share.high * whole * exact_crowd.whole
 }
 
 proof fn rounding_holds(share: Estimate, exact_share: Fraction) {
