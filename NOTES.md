@@ -1,20 +1,11 @@
 # Notes
 
-## Open question
-**May rounding overload a stair while the door beside it has room?** The stairs ticket says that
-crowds divide by width just as before, and rule 3 says that it may not. They clash only over the
-people left over by rounding, and there rule 3 is kept. Take a stair of 1200 at 7.6 (capacity 157)
-beside a door of 800 at 5 (capacity 160):
-- Of 263 people, the stair's share is 157.8. It takes 157 and passes, where width alone gives it 158.
-- Of 300, its share is 180. It takes 180 and fails, though the two together have room for 317. That's
-  the ticket's split by width and not rounding, and `--directed` finds the sharing that fits.
-
 ## Rules that must always hold
 1. Every occupant is counted at exactly one final exit, or is reported as having no route. Nobody is
    said to have no route while they have one, and nobody leaves by an unavailable exit.
 2. A door is checked against everyone who passes through it, wherever they started.
-3. Splitting a crowd between doors never loses or invents anyone, and rounding never overloads a
-   door when the doors together have room.
+3. Splitting a crowd between doors never loses or invents anyone. Rounding up overloads a door only
+   if no sharing fits that gives every door at least its exact share rounded down.
 4. Circular routes are refused.
 5. Every overloaded door is reported, and always names the rooms feeding it.
 6. The room loads and the older verdicts are the older Python module's, unchanged.
@@ -28,6 +19,11 @@ beside a door of 800 at 5 (capacity 160):
 11. Without `--directed`, nobody is directed and no bottleneck is named.
 12. A stair never passes for more people than the stair factor allows, directed or not.
 13. Stairs change nothing in a plan that has none, whether or not the code has a stair factor.
+14. A door whose exact share is a whole person or more over its capacity never passes, unless people
+    are directed.
+15. A door whose exact share is within its capacity is never reported as overloaded.
+16. If the first counts stand in every case, the report and the exit code are just those that they
+    give, with or without `--directed`.
 
 ## Other rules
 - The older check tests each door against the whole load of the room that it leaves, as if it were
@@ -37,10 +33,6 @@ beside a door of 800 at 5 (capacity 160):
 - Final exits are made unavailable one at a time, and inner doors aren't.
 - With an exit unavailable, the other doors carry everyone, each at its usual width per person.
 - Nobody walks a route backwards. People who have no declared route left are reported as having none.
-- After each door gets its share rounded down, the people left over go one at a time to the door that
-  would then be least crowded for its width. In a tie, that's the one that's first in the plan.
-  But if the doors together have room for the crowd, they skip any that's exactly full. That only
-  changes a count where a stair and an ordinary door lead out of the same space.
 - Crowds mix where they meet. So if a room's people reach a corridor, that room is named as feeding
   every door in use beyond it, even if it holds only one person.
 - The older verdict on a door is the same whichever exit is unavailable. It always passes a
@@ -64,6 +56,20 @@ beside a door of 800 at 5 (capacity 160):
 - Areas, widths and factors are above 0, with at most six decimal places. One with more is refused
   and never rounded. So is a file with an unknown or repeated field, or a use that has no factor.
 
+### The split by width
+README.md gives the rule, and says what an *exact share* and a *sharing* are.
+- The *first counts* divide the whole people who reach each space. After each door gets its part
+  rounded down, the people left over go one at a time to the door that would then be least crowded
+  for its width. In a tie, that's the one that's first in the plan.
+- But if the doors together have room for the crowd, those people skip any that's exactly full. That
+  only changes a count where a stair and an ordinary door lead out of the same space. A stair whose
+  part is too large even when rounded down still takes it.
+- An exact share that's within a millionth of a whole number may be taken as that number.
+- A sharing's *change* is the sum, over all doors, of how far each count is from the one that it
+  replaces. In a tie any will do, but the same files always give the same report.
+- Corrected counts aren't directing, and the report doesn't mark them. They decide which doors are
+  unused, cleared or overlooked, and which rooms feed a door.
+
 ### Stairs
 - A stair is a door with `"stair": true`, and may be a final exit. Its capacity is its width divided
   by `stair_width_per_person`, rounded down, wherever the new check uses a capacity.
@@ -77,11 +83,8 @@ beside a door of 800 at 5 (capacity 160):
 
 ### With `--directed`
 - Each case is worked out afresh: with every exit open, and with each one unavailable.
-- A *sharing* takes everyone who has a route to an open exit, in whole people, along declared routes.
-  It may divide each crowd in any way. It *fits* if no door carries more than its capacity.
-- If the split by width fits, it stands. Otherwise the sharing that fits and changes least is used.
-  Its change is the sum, over all doors, of how far each count is from its count by width. In a tie
-  any will do, but the same files always give the same report.
+- If the split by width fits, it stands. Otherwise the sharing that fits and changes it least is
+  used, however far that takes a door from its exact share.
 - A directed case's counts take the place of those by width everywhere, including whether a door is
   unused, cleared or overlooked. Its heading still says `FAIL` if anyone has no route.
 - If no sharing fits, the split by width is reported, and then the bottlenecks. They leave out the

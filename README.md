@@ -59,11 +59,11 @@ If no case fails, the exit code is 0, and the last line names any that needed di
   once you add a third route with a narrow gate. Without `--directed`, a fail doesn't show that no
   other way of sharing out the crowd would fit.
 - **People go by width, even at a stair.** So a stair can be overloaded while the door beside it has
-  room to spare. But the people left over by rounding skip a full stair or door, if the doors out of
-  that space have room for everyone.
-- **Rounding can add up along a route.** In a tie, the odd person takes the door that's first in the
-  plan. So ten rooms of 21, each with equal doors to two corridors, can send 110 one way and 100 the
-  other. A close verdict further on can then depend on the order of the doors in the plan.
+  room to spare.
+- **A count isn't always the door's exact share.** Counts that stand can be some way from the exact
+  shares. Ten rooms of 21, each with equal doors to two corridors, send 110 one way and 100 the other
+  if both ways have room. And a verdict within one person of a capacity can still depend on the order
+  of the doors in the plan. The next section has the rule.
 - **The older check knows nothing of stairs.** It tests one as it does any door, so a stair can be
   overlooked even when only its own room uses it.
 - **`pass if directed` relies on signs or stewards.** Left to themselves, the crowds would overload a
@@ -76,10 +76,32 @@ If no case fails, the exit code is 0, and the last line names any that needed di
 - **Only final exits are made unavailable, one at a time.** So a building whose people have one exit
   always fails, but a floor with a single stair can pass if its lobby has two exits. A pass says
   nothing about a blocked stair or inner door, or about losing two exits at once.
+- **A report can be very long.** Every case names all the rooms feeding each overloaded door. For a
+  failing plan with hundreds of exits, that can come to hundreds of megabytes or more.
+
+## How people are rounded
+A door's *exact share* is what it would carry if every crowd along the way divided by width, in
+fractions of a person. A door is *too narrow* if its exact share, rounded down, is over its capacity.
+A *sharing* is any way to take everyone who has a route to an open exit, in whole people, along your
+routes. It *fits* if no door carries more than its capacity.
+
+The *first counts* round each crowd to whole people in its own space. The people left over skip a
+door or stair that's exactly full, if the doors out of that space have room for everyone. Then, with
+every exit open and with each one unavailable, the first of these that applies gives the counts:
+1. If the first counts overload just the doors that are too narrow, they stand.
+2. If some sharing fits, and gives every door at least its exact share rounded down, it's used.
+3. Every door gets its exact share rounded up or down, and the case fails. Only here can rounding up
+   overload a door although the doors beside it have room.
+
+Where there's a choice, the sharing that changes the first counts least is used. These counts are the
+*split by width*, and `--directed` starts from them.
+
+So if 100 offices of 3 each have a door of 900 to one stair and a door of 850 to another, the second
+stair's exact share is 145.7. If it has room for 105, it carries 145 and fails.
 
 ## The two files
-The first has the factors from your code. Any units will do if the plan uses the same ones. These
-are square metres and millimetres, and come from no real code.
+The first has the factors from your code. Any units will do if the plan uses the same ones, but
+nothing checks that it does. These are square metres and millimetres, and come from no real code.
 
 ```json
 { "area_per_person": { "office": 10, "classroom": 2 }, "width_per_person": 5 }
@@ -151,15 +173,20 @@ with one unavailable. In every case, for any building and any loads:
   starts in a space or enters it either leaves by one of its doors or is counted as having no route.
 - The people with no route are exactly those whose own room has none, and nobody leaves by the
   unavailable exit.
-- A crowd only takes doors that still lead to an open exit. Unless the case is directed, it divides
-  between all of them by their widths, and is rounded exactly as NOTES.md says. Capacities affect
-  that rounding only where a stair and an ordinary door leave the same space.
-- Rounding never overloads a door when the doors together have room. That's proved for the doors out
-  of one space and the crowd that reaches it. Rounding can still overload a door further on.
-- If the doors that a crowd can take out of a space have room for it, none of them is overloaded,
-  unless there are both stairs and ordinary doors. Then one's share by width can be too large for
-  it even when rounded down.
-- Every door that's too narrow for its count is found to be overloaded, once, and no other door is.
+- A crowd only takes doors that still lead to an open exit.
+- A door whose exact share is a whole person or more over its capacity is found to be overloaded,
+  unless the case is directed.
+- A door whose exact share is within its capacity is never found to be overloaded.
+- Unless the case is directed, its counts follow the three steps in "How people are rounded", and no
+  other sharing that the step allows changes less. A share that's within a millionth of a whole
+  number may be taken as that number.
+- In the first counts, a crowd divides between all of its doors by their widths, and is rounded
+  exactly as NOTES.md says. Capacities affect that only where a stair and an ordinary door leave the
+  same space.
+- In the first counts, if the doors that a crowd can take out of a space have room for it, none of
+  them is overloaded, unless there are both stairs and ordinary doors. Then one's part can be too
+  large for it even when rounded down.
+- Every door whose count is over its capacity is found to be overloaded, once, and no other door is.
 - An overloaded door has at least one room feeding it. Those rooms are exactly the occupied ones from
   which doors in use lead there, once each.
 - A stair that carries more people than the stair factor allows is always found to be overloaded.
@@ -174,9 +201,9 @@ unavailable exit. Also:
 - A bottleneck's doors are exactly those that lead out of its spaces toward an open exit. Its load
   and its capacity are their true totals, and the load is the greater.
 
-The search for a sharing or a bottleneck isn't proved. All that's said here of directed counts and
-bottlenecks rests on checks of its answer, which are made on every call. A wrong answer would crash
-the command.
+The search for a sharing or a bottleneck isn't proved. All that's said here of the counts in steps 2
+and 3, of directed counts and of bottlenecks rests on checks of its answer, which are made on every
+call. A wrong answer would crash the command.
 
 For a run whose arguments are accepted:
 - The exit code is 0 if the building passes with every exit open and with each one unavailable, and
@@ -192,27 +219,33 @@ exit with 101, or with 102 if it ran out of memory.
 
 **Checked on every run:** that no name begins or ends with a space, that no route is circular, and
 that Python gave one answer for each room and door, with no negative load and a total that's above 0
-and can be counted. With `--directed`, also that the search's counts keep everyone, fit and change
-least, or else that it found a bottleneck and each one really is too full.
+and can be counted. Also that each exact share was worked out to within a millionth. After each
+search, that its counts keep everyone, are within their bounds and change least, or else that no
+counts could be. With `--directed`, that each bottleneck really is too full.
 
 **Only tested:**
 - The Python module, its loads and its verdicts, and that the exit code is 2 if it crashes.
 - Reading the command line and the files, that a valid plan is accepted, and the reason given for
   refusing one.
 - Which characters count as spaces.
-- That a plan with no stairs gets the same report as it did before there were any.
+- That a stair factor changes nothing in the report on a plan with no stairs.
 - The order in which rooms and doors are listed.
-- That the search always ends with an answer that passes its checks, and the same one each time.
+- That the search always ends with an answer that passes its checks, and the same one each time, and
+  that step 3 always finds a sharing.
 - That the bottlenecks are the smallest set with the greatest shortfall, and how that's divided.
 - All of the printed report, including the table of the two verdicts, which doors are *cleared*,
   which cases are said to pass if directed, and the line that names the stairs.
 
 One test compares the whole report and the exit code with those of a slow model, in which people
 walk out one at a time. It varies the factors, the routes, the stairs and the plan's order, in plans
-of five spaces and up to twelve doors. For `--directed`, the model finds the least change one person
-at a time, and tries every set of spaces for the bottlenecks. Scripts run a tower of 10,000 rooms and
-20 exits, which takes about two seconds, and check that large plans stay quick when every door is
-overloaded.
+of five spaces and up to twelve doors. The model works out the shares in exact fractions, finds the
+least change one person at a time, and tries every set of spaces for the bottlenecks. Scripts run a
+tower of 10,000 rooms and 20 exits, which takes about two seconds, and check that large plans stay
+quick when every door is overloaded.
+
+One script runs towers of 2,000 rooms and 20 exits whose first counts don't stand, with up to nearly
+the most people that can be counted. With two stairwells, each takes about a second or less, even on
+2,000 floors. Twenty stairwells on that many floors, which is 80,000 doors, can take 10 to 20 seconds.
 
 Another script directs towers of 2,000 rooms and 20 exits, with up to three trillion people. With 100
 floors that takes under a second. The time grows with the length of the routes and not with the

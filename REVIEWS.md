@@ -1,4 +1,6 @@
 # Reviews
+The owner has decided every point that these two reviews raised. README.md and NOTES.md give the
+rules as they now are.
 
 ## 2027-01-07, at c60114d (after stairs)
 **No bug found.** All of this was tried on the built program:

@@ -1,4 +1,6 @@
 // Carries everyone along the declared routes, and counts the people who pass through each door.
+// `evacuate` rounds each crowd in its own space, so it only gives the first counts. A verdict needs
+// those from rounding.stet.
 import ./building { Building }
 import ./crowds
 import ./older { People }

@@ -132,7 +132,7 @@ fn Model.listed_doors(self) -> List<Int> {
     .flat_map(space => List.filled_by(@doors.size, at => at).filter(at => @doors[at].from == space))
 }
 
-// Whether rule 3 keeps this door within its capacity, when the crowd divides between `ways`.
+// Whether the first counts keep this door within its capacity, as the crowd divides between `ways`.
 fn Model.is_spared(self, door: Int, ways: [Int], crowd: Int) -> Bool {
   crowd <= ways.sum(at => @capacity(at))
     and crowd * @doors[door].width / ways.sum(at => @doors[at].width) <= @capacity(door)
@@ -328,7 +328,7 @@ fn Model.program_counts(self, closed: Int?) -> List<Int> {
   counts
 }
 
-// Where a case's counts come from, in the order that NOTES.md tries them.
+// Where a case's counts come from, in the order that README.md tries them.
 type Source = first_counts | fitting_sharing | rounded_shares
 
 fn Model.source(self, walk: Walk) -> Source {
