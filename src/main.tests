@@ -1,60 +1,33 @@
 // These tests run the real main, and the real Python, on a simulated machine.
 import glue
 import sim
-import server/scenarios { CommandResult, run_command, write_file }
+import server/scenarios { CommandResult }
+import ./command { example_code, example_plan, example_report }
 import ./older { Older }
-
-const example_code: [u8] = embed "../example/code.json"
-const example_plan: [u8] = embed "../example/centre.json"
-const example_report: [u8] = embed "../example/centre.txt"
-
-fn with_example(scene: fn()) {
-  scenarios.run(main, autostart: false, () => {
-    write_file("code", example_code)
-    write_file("plan", example_plan)
-    scene()
-  })
-}
-
-// Checks a plan under a code in which a hall's area is its load, and a person needs a width of 5.
-fn check_plan(plan: Str) -> CommandResult {
-  write_file("code", `{"area_per_person": {"hall": 1}, "width_per_person": 5}`)
-  write_file("plan", plan)
-  run_command("code plan")
-}
 
 fn refused(message: Str) -> CommandResult {
   CommandResult { exit_code: 2, stderr: "occupancy: {message}\n" }
 }
 
 test "the example's report" with scenarios {
-  with_example(() => {
-    expect run_command("code plan")
-      == CommandResult { exit_code: 1, stdout: example_report.utf8_lossy() }
-  })
+  expect command.run(example_plan, example_code)
+    == CommandResult { exit_code: 1, stdout: example_report.utf8_lossy() }
 }
 
 test "a file that can't be used is named, and nothing is reported" with scenarios {
-  with_example(() => {
-    expect run_command("code lost") == refused("lost: no such file or folder")
+  expect command.run(example_plan, example_code, arguments: "code lost")
+    == refused("lost: no such file or folder")
 
-    write_file("plan", `{"rooms": [{"name": "A", "use": "office", "area": 0}], "doors": []}`)
-    expect run_command("code plan") == refused("plan: rooms[0].area: must be above 0")
+  no_area = `{"rooms": [{"name": "A", "use": "office", "area": 0}], "doors": []}`
+  expect command.run(no_area, example_code) == refused("plan: rooms[0].area: must be above 0")
 
-    write_file("code", "\{\"width_per_person\": 5,\n oops")
-    expect run_command("code plan")
-      == refused("code: must be JSON, but has a syntax error at line 2, column 2")
-  })
+  expect command.run(example_plan, code: "\{\"width_per_person\": 5,\n oops")
+    == refused("code: must be JSON, but has a syntax error at line 2, column 2")
 }
 
 test "a circular route is refused" with scenarios {
-  with_example(() => {
-    write_file(
-      "plan",
-      example_plan.replace(`"to": "outside", "width": 1100`, `"to": "Hall", "width": 1100`),
-    )
-    expect run_command("code plan") == refused("plan: circular route: Lobby -> Hall -> Lobby")
-  })
+  plan = example_plan.replace(`"to": "outside", "width": 1100`, `"to": "Hall", "width": 1100`)
+  expect command.run(plan, example_code) == refused("plan: circular route: Lobby -> Hall -> Lobby")
 }
 
 test "a plan with no rooms is refused" with scenarios {
@@ -64,9 +37,7 @@ test "a plan with no rooms is refused" with scenarios {
     `{"rooms": [], "corridors": ["Lobby"], "doors": [` + front + "]}",
     `{"rooms": [], "doors": [` + front + "]}",
   )
-  scenarios.run(main, autostart: false, () => {
-    expect check_plan(plan) == refused("plan: the plan has no rooms, so there's nobody to count")
-  })
+  expect command.run(plan) == refused("plan: the plan has no rooms, so there's nobody to count")
 }
 
 test "a room with no doors is still checked, and its people have no route" with scenarios {
@@ -89,10 +60,8 @@ test "a room with no doors is still checked, and its people have no route" with 
     Result: FAIL with every exit open
 
     """
-  scenarios.run(main, autostart: false, () => {
-    expect check_plan(`{"rooms": [{"name": "Hall", "use": "hall", "area": 0.5}], "doors": []}`)
-      == CommandResult { exit_code: 1, stdout }
-  })
+  expect command.run(`{"rooms": [{"name": "Hall", "use": "hall", "area": 0.5}], "doors": []}`)
+    == CommandResult { exit_code: 1, stdout }
 }
 
 test "a space at the end of a name doesn't make a second exit" with scenarios {
@@ -101,9 +70,7 @@ test "a space at the end of a name doesn't make a second exit" with scenarios {
      "doors": [{"name": "Front", "from": "Hall", "to": "outside", "width": 900},
                {"name": "Front ", "from": "Hall", "to": "outside", "width": 900}]}
     `
-  scenarios.run(main, autostart: false, () => {
-    expect check_plan(plan) == refused("plan: doors[1].name: can't begin or end with a space")
-  })
+  expect command.run(plan) == refused("plan: doors[1].name: can't begin or end with a space")
 }
 
 const hall_with_two_exits = `
@@ -128,9 +95,7 @@ test "a name with a space at either end is refused, wherever it is" with scenari
     ("  ", "can't be blank"),
   )
   plan = hall_with_two_exits.replace("{field}\"{name}\"", "{field}\"{spaced}\"")
-  scenarios.run(main, autostart: false, () => {
-    expect check_plan(plan) == refused("plan: {place}: {reason}")
-  })
+  expect command.run(plan) == refused("plan: {place}: {reason}")
 }
 
 test "spaces and commas inside a name are fine" with scenarios {
@@ -163,9 +128,7 @@ test "spaces and commas inside a name are fine" with scenarios {
     Result: pass
 
     """
-  scenarios.run(main, autostart: false, () => {
-    expect check_plan(hall_with_two_exits) == CommandResult { exit_code: 0, stdout }
-  })
+  expect command.run(hall_with_two_exits) == CommandResult { exit_code: 0, stdout }
 }
 
 type Broken {}
@@ -182,9 +145,7 @@ Broken is Older {
 }
 
 test "nothing is reported if the older module fails" with scenarios, Older = Broken {} {
-  with_example(() => {
-    expect run_command("code plan") == refused("the older module failed: out of order")
-  })
+  expect command.run(example_plan, example_code) == refused("the older module failed: out of order")
 }
 
 // A call to a foreign module panics if its process is killed or runs out of memory.
@@ -203,51 +164,39 @@ Crashing is Older {
 
 test "there's no verdict if Python's process dies" with scenarios, Older = Crashing {} {
   sim.allow_panics(1)
-  with_example(() => {
-    ran = run_command("code plan")
-    expect ran.exit_code == 2 and ran.stdout == ""
-    expect ran.stderr.contains("occupancy: the older module crashed")
-  })
+  ran = command.run(example_plan, example_code)
+  expect ran.exit_code == 2 and ran.stdout == ""
+  expect ran.stderr.contains("occupancy: the older module crashed")
 }
 
 test "nothing is reported if the older module's answer can't be used" with scenarios {
-  with_example(() => {
-    Older.check.answer_next(Survey { loads: [], doors_pass: [] })
-    expect run_command("code plan")
-      == refused("the older module didn't give one answer for each room and door")
-  })
+  Older.check.answer_next(Survey { loads: [], doors_pass: [] })
+  expect command.run(example_plan, example_code)
+    == refused("the older module didn't give one answer for each room and door")
 }
 
 test "a building doesn't pass if the older module counts nobody in it" with scenarios {
-  scenarios.run(main, autostart: false, () => {
-    Older.check.answer_next(Survey { loads: [0, 0], doors_pass: [true, true] })
-    expect check_plan(hall_with_two_exits) == refused("the older module counted nobody in any room")
-  })
+  Older.check.answer_next(Survey { loads: [0, 0], doors_pass: [true, true] })
+  expect command.run(hall_with_two_exits) == refused("the older module counted nobody in any room")
 }
 
 test "a command line with no plan isn't a pass" with scenarios {
-  with_example(() => {
-    ran = run_command("code")
-    expect ran.exit_code == 2 and ran.stdout == "" and ran.stderr.contains("PLAN")
-  })
+  ran = command.run(example_plan, example_code, arguments: "code")
+  expect ran.exit_code == 2 and ran.stdout == "" and ran.stderr.contains("PLAN")
 }
 
 test "a building passes only if it can do without any one exit" with scenarios {
   room = `"rooms": [{"name": "A", "use": "office", "area": 1000}]`
   front = `{"name": "Front", "from": "A", "to": "outside", "width": 500}`
   back = `{"name": "Back", "from": "A", "to": "outside", "width": 500}`
-  with_example(() => {
-    write_file("plan", "\{{room}, \"doors\": [{front}, {back}]}")
-    two_exits = run_command("code plan")
-    expect two_exits.exit_code == 0
-    expect two_exits.stdout.ends_with("overlooked\n  None\n\nResult: pass\n")
+  two_exits = command.run("\{{room}, \"doors\": [{front}, {back}]}", example_code)
+  expect two_exits.exit_code == 0
+  expect two_exits.stdout.ends_with("overlooked\n  None\n\nResult: pass\n")
 
-    write_file("plan", "\{{room}, \"doors\": [{front}]}")
-    one_exit = run_command("code plan")
-    expect one_exit.exit_code == 1
-    expect one_exit.stdout.contains(
-      "With Front unavailable: FAIL\n  At exits: 0\n  No route: 100 (A: 100)\n"
-    )
-    expect one_exit.stdout.ends_with("\nResult: FAIL with Front unavailable\n")
-  })
+  one_exit = command.run("\{{room}, \"doors\": [{front}]}", example_code)
+  expect one_exit.exit_code == 1
+  expect one_exit.stdout.contains(
+    "With Front unavailable: FAIL\n  At exits: 0\n  No route: 100 (A: 100)\n"
+  )
+  expect one_exit.stdout.ends_with("\nResult: FAIL with Front unavailable\n")
 }

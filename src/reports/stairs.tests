@@ -1,20 +1,6 @@
-// Whole reports on plans with stairs, from the real main and the real Python.
-import server/scenarios { CommandResult, run_command, write_file }
-import ./main
-
-const other_factors = `"area_per_person": {"hall": 1, "office": 10}, "width_per_person": 5`
-
-fn code_with(stair_factor: Str) -> Text {
-  "\{{other_factors}, \"stair_width_per_person\": {stair_factor}}"
-}
-
-fn expect_report(arguments: Str, code: [u8], plan: [u8], expected: CommandResult) {
-  scenarios.run(main.main, autostart: false, () => {
-    write_file("code", code)
-    write_file("plan", plan)
-    expect run_command(arguments) == expected
-  })
-}
+// Reports that show what the stair factor does.
+import server/scenarios { CommandResult }
+import ../command { code_with_stairs }
 
 const offices = `
   {"rooms": [{"name": "Top office", "use": "office", "area": 800},
@@ -65,7 +51,7 @@ test "a stair may be exactly full" with scenarios {
     Result: pass
 
     """
-  expect_report("code plan", code_with("7.6"), offices, CommandResult { exit_code: 0, stdout })
+  expect command.run(offices, code_with_stairs("7.6")) == CommandResult { exit_code: 0, stdout }
 }
 
 test "one more person overloads it" with scenarios {
@@ -110,12 +96,12 @@ test "one more person overloads it" with scenarios {
     Result: FAIL with every exit open; with Front unavailable; with Back unavailable
 
     """
-  expect_report("code plan", code_with("7.60"), plan, CommandResult { exit_code: 1, stdout })
+  expect command.run(plan, code_with_stairs("7.60")) == CommandResult { exit_code: 1, stdout }
 }
 
 test "a plan with a stair can't be checked without a stair factor" with scenarios {
   stderr = "occupancy: plan: stair \"Lower flight\": the code has no stair_width_per_person\n"
-  expect_report("code plan", "\{{other_factors}}", offices, CommandResult { exit_code: 2, stderr })
+  expect command.run(offices) == CommandResult { exit_code: 2, stderr }
 }
 
 test "a stair can be overlooked when only its own room uses it" with scenarios {
@@ -158,7 +144,7 @@ test "a stair can be overlooked when only its own room uses it" with scenarios {
     Result: FAIL with North steps unavailable
 
     """
-  expect_report("code plan", code_with("8"), plan, CommandResult { exit_code: 1, stdout })
+  expect command.run(plan, code_with_stairs("8")) == CommandResult { exit_code: 1, stdout }
 }
 
 const hall_with_steps = `
@@ -198,35 +184,27 @@ test "a crowd divides between a stair and a door by width" with scenarios {
     Result: pass
 
     """
-  expect_report("code plan", code_with("7.6"), hall_with_steps, CommandResult {
-    exit_code: 0,
-    stdout,
-  })
-}
-
-// Returns the first case in the report on that hall, with this many people in it.
-fn with_every_exit_open(people: Int) -> Text {
-  write_file("code", code_with("7.6"))
-  write_file("plan", hall_with_steps.replace(`"area": 100`, "\"area\": {people}"))
-  run_command("code plan").stdout.split_text("\n\n").list()[2]
+  expect command.run(hall_with_steps, code_with_stairs("7.6"))
+    == CommandResult { exit_code: 0, stdout }
 }
 
 test "a stair is overloaded by its share, but not by rounding while the door has room"
     with scenarios {
-  scenarios.run(main.main, autostart: false, () => {
-    expect with_every_exit_open(263) == """
-      With every exit open: pass
-        At exits: 263 (Steps: 157, Front: 106)
-        No route: 0
-      """
-    expect with_every_exit_open(300) == """
-      With every exit open: FAIL
-        At exits: 300 (Steps: 180, Front: 120)
-        No route: 0
-        Overloaded: Steps carries 180, capacity 157
-          Fed by: Hall
-      """
-  })
+  just_full = command.run(hall_with_steps.replace("100", "263"), code_with_stairs("7.6"))
+  expect command.sections(just_full)[2] == """
+    With every exit open: pass
+      At exits: 263 (Steps: 157, Front: 106)
+      No route: 0
+    """
+
+  too_full = command.run(hall_with_steps.replace("100", "300"), code_with_stairs("7.6"))
+  expect command.sections(too_full)[2] == """
+    With every exit open: FAIL
+      At exits: 300 (Steps: 180, Front: 120)
+      No route: 0
+      Overloaded: Steps carries 180, capacity 157
+        Fed by: Hall
+    """
 }
 
 const studio = `
@@ -289,10 +267,8 @@ test "people are directed away from a full stair" with scenarios {
     Result: pass if directed with every exit open; with Front unavailable; with Back unavailable
 
     """
-  expect_report("--directed code plan", code_with("7.6"), studio, CommandResult {
-    exit_code: 0,
-    stdout,
-  })
+  expect command.run(studio, code_with_stairs("7.6"), arguments: "--directed code plan")
+    == CommandResult { exit_code: 0, stdout }
 }
 
 test "stairs can be a bottleneck" with scenarios {
@@ -346,10 +322,8 @@ test "stairs can be a bottleneck" with scenarios {
     Result: FAIL with every exit open; with Front unavailable; with Back unavailable
 
     """
-  expect_report("--directed code plan", code_with("7.6"), plan, CommandResult {
-    exit_code: 1,
-    stdout,
-  })
+  expect command.run(plan, code_with_stairs("7.6"), arguments: "--directed code plan")
+    == CommandResult { exit_code: 1, stdout }
 }
 
 test "a stair factor changes nothing in a plan with no stairs" with scenarios {
@@ -387,5 +361,5 @@ test "a stair factor changes nothing in a plan with no stairs" with scenarios {
     Result: pass
 
     """
-  expect_report("code plan", code_with("7.6"), plan, CommandResult { exit_code: 0, stdout })
+  expect command.run(plan, code_with_stairs("7.6")) == CommandResult { exit_code: 0, stdout }
 }

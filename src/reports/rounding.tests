@@ -1,13 +1,9 @@
-// Reports on plans in which rounding adds up along a route, from the real main and the real Python.
+// Reports on plans in which rounding adds up along a route.
 import json
-import server/scenarios { CommandResult, run_command, write_file }
-import ./inputs { Door, Plan, Room }
-import ./main
-import ./sketch { measure }
-
-const code = `
-  {"area_per_person": {"office": 10}, "width_per_person": 5, "stair_width_per_person": 7.6}
-  `
+import server/scenarios { CommandResult }
+import ../command { code_with_stairs }
+import ../inputs { Door, Plan, Room }
+import ../sketch { measure }
 
 fn office(name: Str, people: Int) -> Room {
   Room { name, use: "office", area: measure(10 * people) }
@@ -59,20 +55,9 @@ fn offices(count: Int, people: Int, corridors: [(Str, Int)], onward: [Door]) -> 
   plan
 }
 
-fn check(plan: Plan, arguments: Str = "code plan") -> CommandResult {
-  var ran = CommandResult { exit_code: 2 }
-  scenarios.run(main.main, autostart: false, () => {
-    write_file("code", code)
-    write_file("plan", json.encode(plan))
-    ran = run_command(arguments)
-  })
-
-  ran
-}
-
 // The table's "On routes" column.
 fn counts(ran: CommandResult) -> List<Int> {
-  rows = ran.stdout.split_text("\n\n").list()[1].lines()
+  rows = command.sections(ran)[1].lines()
   rows[2..rows.size - 1].map(row => {
     numbers = row.words().filter_map(word => word.to_int())
     numbers[numbers.size - 1]
@@ -80,11 +65,12 @@ fn counts(ran: CommandResult) -> List<Int> {
 }
 
 // All that follows the tables.
-fn cases(ran: CommandResult) -> Text { ran.stdout.split_text("\n\n").list()[2..].join("\n\n") }
+fn cases(ran: CommandResult) -> Text { command.sections(ran)[2..].join("\n\n") }
 
 test "a narrow stair gets its share of many small rooms, and fails" with scenarios {
   stairs = [stair("East stair", "East", "Lobby", 1600), stair("West stair", "West", "Lobby", 800)]
-  ran = check(with_lobby(offices(100, 3, [("East", 900), ("West", 850)], stairs)))
+  plan = with_lobby(offices(100, 3, [("East", 900), ("West", 850)], stairs))
+  ran = command.run(json.encode(plan), code_with_stairs("7.6"))
   expect ran.exit_code == 1 and counts(ran).last_items(4) == [155, 145, 150, 150]
   expect cases(ran).count("Overloaded: ") == 3
   expect cases(ran).count("Overloaded: West stair carries 145, capacity 105 (overlooked)\n") == 3
@@ -140,12 +126,14 @@ test "stairwells that are just wide enough for their shares pass" with scenarios
     Result: pass
 
     """
-  expect check(four_floors([("East", 1140), ("West", 1140)]))
+  plan = four_floors([("East", 1140), ("West", 1140)])
+  expect command.run(json.encode(plan), code_with_stairs("7.6"))
     == CommandResult { exit_code: 0, stdout }
 }
 
 test "a narrow stairwell fails if its doors are listed last" with scenarios {
-  ran = check(four_floors([("East", 1200), ("West", 1130)]))
+  plan = four_floors([("East", 1200), ("West", 1130)])
+  ran = command.run(json.encode(plan), code_with_stairs("7.6"))
   expect ran.exit_code == 1
   expect counts(ran)
     == [38, 37, 37, 38, 38, 37, 37, 38, 38, 37, 75, 75, 113, 112, 150, 150, 150, 150]
@@ -177,7 +165,8 @@ test "a narrow stairwell fails if its doors are listed last" with scenarios {
 }
 
 test "it fails if they're listed first, and then the counts stand" with scenarios {
-  ran = check(four_floors([("West", 1130), ("East", 1200)]))
+  plan = four_floors([("West", 1130), ("East", 1200)])
+  ran = command.run(json.encode(plan), code_with_stairs("7.6"))
   expect ran.exit_code == 1
   expect counts(ran)
     == [38, 37, 38, 37, 38, 37, 38, 37, 38, 37, 76, 74, 114, 111, 152, 148, 150, 150]
@@ -209,7 +198,8 @@ test "it fails if they're listed first, and then the counts stand" with scenario
 }
 
 test "directing starts from the corrected counts" with scenarios {
-  ran = check(four_floors([("East", 1200), ("West", 1130)]), "--directed code plan")
+  plan = four_floors([("East", 1200), ("West", 1130)])
+  ran = command.run(json.encode(plan), code_with_stairs("7.6"), arguments: "--directed code plan")
   expect ran.exit_code == 0
   expect counts(ran)
     == [38, 37, 37, 38, 38, 37, 39, 36, 38, 37, 75, 75, 113, 112, 152, 148, 150, 150]
@@ -263,7 +253,8 @@ fn three_ways(people: Int, west_doors: Int, east_stair: Int, west_stair: Int) ->
 fn ten_times(each_office: List<Int>) -> List<Int> { List.filled(10, each_office).join([]) }
 
 test "rounding doesn't fail a stair when an exit is unavailable" with scenarios {
-  ran = check(three_ways(21, west_doors: 900, east_stair: 800, west_stair: 800))
+  plan = three_ways(21, west_doors: 900, east_stair: 800, west_stair: 800)
+  ran = command.run(json.encode(plan), code_with_stairs("7.6"))
   expect ran.exit_code == 0 and counts(ran) == ten_times([5, 5, 11]) + [50, 50, 110]
   expect cases(ran) == """
     With every exit open: pass
@@ -291,7 +282,8 @@ test "rounding doesn't fail a stair when an exit is unavailable" with scenarios 
 }
 
 test "rounding doesn't pass a stair when an exit is unavailable" with scenarios {
-  ran = check(three_ways(9, west_doors: 760, east_stair: 420, west_stair: 305))
+  plan = three_ways(9, west_doors: 760, east_stair: 420, west_stair: 305)
+  ran = command.run(json.encode(plan), code_with_stairs("7.6"))
   expect ran.exit_code == 1 and counts(ran) == ten_times([2, 2, 5]) + [20, 20, 50]
   expect cases(ran) == """
     With every exit open: pass
@@ -323,7 +315,8 @@ test "rounding doesn't pass a stair when an exit is unavailable" with scenarios 
 test "counts that give the right verdicts stand, though they're some way from the shares"
     with scenarios {
   stairs = [stair("East stair", "East", "Lobby", 900), stair("West stair", "West", "Lobby", 900)]
-  ran = check(with_lobby(offices(10, 21, [("East", 900), ("West", 900)], stairs)))
+  plan = with_lobby(offices(10, 21, [("East", 900), ("West", 900)], stairs))
+  ran = command.run(json.encode(plan), code_with_stairs("7.6"))
   expect ran.exit_code == 0 and counts(ran) == ten_times([11, 10]) + [110, 100, 105, 105]
   expect cases(ran) == """
     With every exit open: pass
@@ -348,7 +341,8 @@ test "counts that give the right verdicts stand, though they're some way from th
 
 test "the people left over by rounding still skip a full stair" with scenarios {
   doors: List<Door> = [stair("Stair", "Hall", "Lobby", 1200), door("Door", "Hall", "Lobby", 800)]
-  ran = check(with_lobby(Plan { rooms: [office("Hall", 263)], doors }))
+  plan = with_lobby(Plan { rooms: [office("Hall", 263)], doors })
+  ran = command.run(json.encode(plan), code_with_stairs("7.6"))
   expect ran.exit_code == 0 and counts(ran) == [157, 106, 132, 131]
   expect cases(ran) == """
     With every exit open: pass

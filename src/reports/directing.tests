@@ -1,17 +1,6 @@
-// Whole reports for `--directed`, from the real main and the real Python.
-import server/scenarios { CommandResult, run_command, write_file }
-import ./main
-
-// A hall's area is its load, and a person needs a width of 5.
-const hall_code = `{"area_per_person": {"hall": 1}, "width_per_person": 5}`
-
-fn expect_report(arguments: Str, code: [u8], plan: [u8], expected: CommandResult) {
-  scenarios.run(main.main, autostart: false, () => {
-    write_file("code", code)
-    write_file("plan", plan)
-    expect run_command(arguments) == expected
-  })
-}
+// Reports with `--directed`: who is directed, and where the bottlenecks are.
+import server/scenarios { CommandResult }
+import ../command { example_code, example_plan }
 
 const hall_with_a_gate = `
   {"rooms": [{"name": "Hall", "use": "hall", "area": 150}],
@@ -66,7 +55,7 @@ test "a hall with a narrow gate fails unless the option is given" with scenarios
     Result: FAIL with every exit open; with Front unavailable; with Back unavailable
 
     """
-  expect_report("code plan", hall_code, hall_with_a_gate, CommandResult { exit_code: 1, stdout })
+  expect command.run(hall_with_a_gate) == CommandResult { exit_code: 1, stdout }
 }
 
 test "a hall with a narrow gate passes if directed" with scenarios {
@@ -116,10 +105,8 @@ test "a hall with a narrow gate passes if directed" with scenarios {
     Result: pass if directed with every exit open; with Front unavailable; with Back unavailable
 
     """
-  expect_report("--directed code plan", hall_code, hall_with_a_gate, CommandResult {
-    exit_code: 0,
-    stdout,
-  })
+  expect command.run(hall_with_a_gate, arguments: "--directed code plan")
+    == CommandResult { exit_code: 0, stdout }
 }
 
 test "the result names just the cases that needed directing" with scenarios {
@@ -172,7 +159,8 @@ test "the result names just the cases that needed directing" with scenarios {
     Result: pass if directed with Front unavailable; with Back unavailable
 
     """
-  expect_report("code plan --directed", hall_code, plan, CommandResult { exit_code: 0, stdout })
+  expect command.run(plan, arguments: "code plan --directed")
+    == CommandResult { exit_code: 0, stdout }
 }
 
 test "a split by width that fits stands" with scenarios {
@@ -211,11 +199,9 @@ test "a split by width that fits stands" with scenarios {
     Result: pass
 
     """
-  expect_report("--directed code plan", hall_code, plan, CommandResult { exit_code: 0, stdout })
+  expect command.run(plan, arguments: "--directed code plan")
+    == CommandResult { exit_code: 0, stdout }
 }
-
-const example_code: [u8] = embed "../example/code.json"
-const example_plan: [u8] = embed "../example/centre.json"
 
 test "the example can be directed with every exit open, and is too small without one"
     with scenarios {
@@ -269,10 +255,8 @@ test "the example can be directed with every exit open, and is too small without
     Result: FAIL with Stage exit unavailable; with Main exit unavailable
 
     """
-  expect_report("--directed code plan", example_code, example_plan, CommandResult {
-    exit_code: 1,
-    stdout,
-  })
+  expect command.run(example_plan, example_code, arguments: "--directed code plan")
+    == CommandResult { exit_code: 1, stdout }
 }
 
 test "separate bottlenecks are named separately, and each is as small as it can be" with scenarios {
@@ -365,7 +349,8 @@ test "separate bottlenecks are named separately, and each is as small as it can 
     Result: FAIL with every exit open; with Office exit unavailable; with Studio exit unavailable; with Main exit unavailable
 
     """
-  expect_report("--directed code plan", hall_code, plan, CommandResult { exit_code: 1, stdout })
+  expect command.run(plan, arguments: "--directed code plan")
+    == CommandResult { exit_code: 1, stdout }
 }
 
 test "a directed case still fails if anyone has no route" with scenarios {
@@ -420,7 +405,8 @@ test "a directed case still fails if anyone has no route" with scenarios {
     Result: FAIL with every exit open; with Shop exit unavailable; with Arcade exit unavailable
 
     """
-  expect_report("code plan --directed", hall_code, plan, CommandResult { exit_code: 1, stdout })
+  expect command.run(plan, arguments: "code plan --directed")
+    == CommandResult { exit_code: 1, stdout }
 }
 
 test "a building can be one person short, at doors that aren't side by side" with scenarios {
@@ -480,5 +466,6 @@ test "a building can be one person short, at doors that aren't side by side" wit
     Result: FAIL with Front unavailable
 
     """
-  expect_report("--directed code plan", hall_code, plan, CommandResult { exit_code: 1, stdout })
+  expect command.run(plan, arguments: "--directed code plan")
+    == CommandResult { exit_code: 1, stdout }
 }
