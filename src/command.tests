@@ -14,6 +14,20 @@ pub fn code_with_stairs(factor: Str) -> Text {
   "\{{factors}, \"stair_width_per_person\": {factor}}"
 }
 
+pub const offices_with_stairs = `
+  {"rooms": [{"name": "Top office", "use": "office", "area": 800},
+             {"name": "Mid office", "use": "office", "area": 640}],
+   "corridors": ["Landing", "Lobby"],
+   "doors": [{"name": "Lower flight", "from": "Landing", "to": "Lobby", "width": 1100,
+              "stair": true},
+             {"name": "Upper flight", "from": "Top office", "to": "Landing", "width": 1100,
+              "stair": true},
+             {"name": "Mid door", "from": "Mid office", "to": "Landing", "width": 850,
+              "stair": false},
+             {"name": "Front", "from": "Lobby", "to": "outside", "width": 1200},
+             {"name": "Back", "from": "Lobby", "to": "outside", "width": 1200}]}
+  `
+
 // Runs the command with two files, which are named "code" and "plan".
 pub fn run(plan: [u8], code: [u8] = plain_code, arguments: Str = "code plan") -> CommandResult {
   var ran: CommandResult? = none

@@ -1,18 +1,4 @@
-import ./sketch
-
-// The doors are Hall>Lobby, Hall>Passage, Hall>outside, Lobby>outside and Passage>outside.
-fn hall() -> Building {
-  sketch.build(
-    [("Hall", 150), ("Lobby", 0), ("Passage", 0)],
-    [
-      ("Hall", "Lobby", 180),
-      ("Hall", "Passage", 180),
-      ("Hall", "outside", 180),
-      ("Lobby", "outside", 180),
-      ("Passage", "outside", 20),
-    ],
-  )
-}
+import ./sketch { hall }
 
 test "nobody is directed to an unavailable exit, or toward one" {
   is_open = [true, true, true, false, true]

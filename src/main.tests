@@ -1,17 +1,13 @@
-// These tests run the real main, and the real Python, on a simulated machine.
+// What the command accepts and refuses, and what it does if Python fails. A test of what a report
+// says goes in reports/, under its topic.
 import glue
 import sim
 import server/scenarios { CommandResult }
-import ./command { example_code, example_plan, example_report }
+import ./command { example_code, example_plan }
 import ./older { Older }
 
 fn refused(message: Str) -> CommandResult {
   CommandResult { exit_code: 2, stderr: "occupancy: {message}\n" }
-}
-
-test "the example's report" with scenarios {
-  expect command.run(example_plan, example_code)
-    == CommandResult { exit_code: 1, stdout: example_report.utf8_lossy() }
 }
 
 test "a file that can't be used is named, and nothing is reported" with scenarios {
@@ -40,28 +36,9 @@ test "a plan with no rooms is refused" with scenarios {
   expect command.run(plan) == refused("plan: the plan has no rooms, so there's nobody to count")
 }
 
-test "a room with no doors is still checked, and its people have no route" with scenarios {
-  stdout = """
-    Room loads
-    Room   Use   Area  People
-    Hall   hall   0.5       1
-    Total                   1
-
-    Doors, with every exit open
-    Door  From  To  Width  Capacity  Own room  Older  On routes  New
-
-    With every exit open: FAIL
-      At exits: 0
-      No route: 1 (Hall: 1)
-
-    Doors that the older check overlooked
-      None
-
-    Result: FAIL with every exit open
-
-    """
-  expect command.run(`{"rooms": [{"name": "Hall", "use": "hall", "area": 0.5}], "doors": []}`)
-    == CommandResult { exit_code: 1, stdout }
+test "a plan with a stair can't be checked without a stair factor" with scenarios {
+  expect command.run(command.offices_with_stairs)
+    == refused(`plan: stair "Lower flight": the code has no stair_width_per_person`)
 }
 
 test "a space at the end of a name doesn't make a second exit" with scenarios {
@@ -183,20 +160,4 @@ test "a building doesn't pass if the older module counts nobody in it" with scen
 test "a command line with no plan isn't a pass" with scenarios {
   ran = command.run(example_plan, example_code, arguments: "code")
   expect ran.exit_code == 2 and ran.stdout == "" and ran.stderr.contains("PLAN")
-}
-
-test "a building passes only if it can do without any one exit" with scenarios {
-  room = `"rooms": [{"name": "A", "use": "office", "area": 1000}]`
-  front = `{"name": "Front", "from": "A", "to": "outside", "width": 500}`
-  back = `{"name": "Back", "from": "A", "to": "outside", "width": 500}`
-  two_exits = command.run("\{{room}, \"doors\": [{front}, {back}]}", example_code)
-  expect two_exits.exit_code == 0
-  expect two_exits.stdout.ends_with("overlooked\n  None\n\nResult: pass\n")
-
-  one_exit = command.run("\{{room}, \"doors\": [{front}]}", example_code)
-  expect one_exit.exit_code == 1
-  expect one_exit.stdout.contains(
-    "With Front unavailable: FAIL\n  At exits: 0\n  No route: 100 (A: 100)\n"
-  )
-  expect one_exit.stdout.ends_with("\nResult: FAIL with Front unavailable\n")
 }

@@ -31,3 +31,17 @@ pub fn plan(spaces: [(Str, Int)], doors: [(Str, Str, Int)]) -> Plan {
 pub fn build(spaces: [(Str, Int)], doors: [(Str, Str, Int)]) -> Building {
   Building.new(plan(spaces, doors), unit_code())
 }
+
+// The doors are Hall>Lobby, Hall>Passage, Hall>outside, Lobby>outside and Passage>outside.
+pub fn hall() -> Building {
+  build(
+    [("Hall", 150), ("Lobby", 0), ("Passage", 0)],
+    [
+      ("Hall", "Lobby", 180),
+      ("Hall", "Passage", 180),
+      ("Hall", "outside", 180),
+      ("Lobby", "outside", 180),
+      ("Passage", "outside", 20),
+    ],
+  )
+}

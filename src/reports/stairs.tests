@@ -1,20 +1,6 @@
 // Reports that show what the stair factor does.
 import server/scenarios { CommandResult }
-import ../command { code_with_stairs }
-
-const offices = `
-  {"rooms": [{"name": "Top office", "use": "office", "area": 800},
-             {"name": "Mid office", "use": "office", "area": 640}],
-   "corridors": ["Landing", "Lobby"],
-   "doors": [{"name": "Lower flight", "from": "Landing", "to": "Lobby", "width": 1100,
-              "stair": true},
-             {"name": "Upper flight", "from": "Top office", "to": "Landing", "width": 1100,
-              "stair": true},
-             {"name": "Mid door", "from": "Mid office", "to": "Landing", "width": 850,
-              "stair": false},
-             {"name": "Front", "from": "Lobby", "to": "outside", "width": 1200},
-             {"name": "Back", "from": "Lobby", "to": "outside", "width": 1200}]}
-  `
+import ../command { code_with_stairs, offices_with_stairs }
 
 test "a stair may be exactly full" with scenarios {
   stdout = """
@@ -51,11 +37,12 @@ test "a stair may be exactly full" with scenarios {
     Result: pass
 
     """
-  expect command.run(offices, code_with_stairs("7.6")) == CommandResult { exit_code: 0, stdout }
+  expect command.run(offices_with_stairs, code_with_stairs("7.6"))
+    == CommandResult { exit_code: 0, stdout }
 }
 
 test "one more person overloads it" with scenarios {
-  plan = offices.replace("640", "641")
+  plan = offices_with_stairs.replace("640", "641")
   stdout = """
     Room loads
     Room        Use     Area  People
@@ -97,11 +84,6 @@ test "one more person overloads it" with scenarios {
 
     """
   expect command.run(plan, code_with_stairs("7.60")) == CommandResult { exit_code: 1, stdout }
-}
-
-test "a plan with a stair can't be checked without a stair factor" with scenarios {
-  stderr = "occupancy: plan: stair \"Lower flight\": the code has no stair_width_per_person\n"
-  expect command.run(offices) == CommandResult { exit_code: 2, stderr }
 }
 
 test "a stair can be overlooked when only its own room uses it" with scenarios {
