@@ -26,6 +26,18 @@ test "a circular route is refused" with scenarios {
   expect command.run(plan, example_code) == refused("plan: circular route: Lobby -> Hall -> Lobby")
 }
 
+test "a circular route is refused even if no room leads to it" with scenarios {
+  plan = `
+    {"rooms": [{"name": "Hall", "use": "hall", "area": 100}],
+     "corridors": ["North", "South"],
+     "doors": [{"name": "Front", "from": "Hall", "to": "outside", "width": 900},
+               {"name": "Back", "from": "Hall", "to": "outside", "width": 900},
+               {"name": "Link", "from": "North", "to": "South", "width": 900},
+               {"name": "Return", "from": "South", "to": "North", "width": 900}]}
+    `
+  expect command.run(plan) == refused("plan: circular route: South -> North -> South")
+}
+
 test "a plan with no rooms is refused" with scenarios {
   front = `{"name": "Front", "from": "Lobby", "to": "outside", "width": 900}`
   plan = each(
@@ -39,6 +51,17 @@ test "a plan with no rooms is refused" with scenarios {
 test "a plan with a stair can't be checked without a stair factor" with scenarios {
   expect command.run(command.offices_with_stairs)
     == refused(`plan: stair "Lower flight": the code has no stair_width_per_person`)
+}
+
+test "a misspelled stair is refused, and not taken for a door" with scenarios {
+  plan = `
+    {"rooms": [{"name": "Hall", "use": "hall", "area": 150}],
+     "corridors": [],
+     "doors": [{"name": "Front", "from": "Hall", "to": "outside", "width": 900},
+               {"name": "Steps", "from": "Hall", "to": "outside", "width": 900, "stairs": true}]}
+    `
+  expect command.run(plan, command.code_with_stairs("7.6"))
+    == refused("plan: doors[1].stairs: line 4: stairs isn't allowed here. Did you mean stair?")
 }
 
 test "a space at the end of a name doesn't make a second exit" with scenarios {

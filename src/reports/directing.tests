@@ -469,3 +469,58 @@ test "a building can be one person short, at doors that aren't side by side" wit
   expect command.run(plan, arguments: "--directed code plan")
     == CommandResult { exit_code: 1, stdout }
 }
+
+test "a door with no room for even one person is still among a bottleneck's doors" with scenarios {
+  plan = `
+    {"rooms": [{"name": "Hall", "use": "hall", "area": 200}],
+     "corridors": [],
+     "doors": [{"name": "Front", "from": "Hall", "to": "outside", "width": 900},
+               {"name": "Hatch", "from": "Hall", "to": "outside", "width": 4}]}
+    `
+  stdout = """
+    Room loads
+    Room   Use   Area  People
+    Hall   hall   200     200
+    Total                 200
+
+    Doors, with every exit open
+    Door   From  To       Width  Capacity  Own room  Older  On routes  New
+    Front  Hall  outside    900       180       200  FAIL         200  FAIL
+    Hatch  Hall  outside      4         0       200  FAIL           0  unused
+
+    With every exit open: FAIL
+      At exits: 200 (Front: 200, Hatch: 0)
+      No route: 0
+      Overloaded: Front carries 200, capacity 180
+        Fed by: Hall
+      Bottleneck: load 200, capacity 180, short by 20
+        Rooms: Hall
+        Doors: Front, Hatch
+
+    With Front unavailable: FAIL
+      At exits: 200 (Hatch: 200)
+      No route: 0
+      Overloaded: Hatch carries 200, capacity 0
+        Fed by: Hall
+      Bottleneck: load 200, capacity 0, short by 200
+        Rooms: Hall
+        Doors: Hatch
+
+    With Hatch unavailable: FAIL
+      At exits: 200 (Front: 200)
+      No route: 0
+      Overloaded: Front carries 200, capacity 180
+        Fed by: Hall
+      Bottleneck: load 200, capacity 180, short by 20
+        Rooms: Hall
+        Doors: Front
+
+    Doors that the older check overlooked
+      None
+
+    Result: FAIL with every exit open; with Front unavailable; with Hatch unavailable
+
+    """
+  expect command.run(plan, arguments: "--directed code plan")
+    == CommandResult { exit_code: 1, stdout }
+}

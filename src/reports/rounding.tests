@@ -364,3 +364,108 @@ test "the people left over by rounding still skip a full stair" with scenarios {
 
     """
 }
+
+test "rounding up overloads an exit if no sharing fits" with scenarios {
+  plan = `
+    {"rooms": [{"name": "Hall", "use": "hall", "area": 101}],
+     "corridors": ["East", "West"],
+     "doors": [{"name": "East door", "from": "Hall", "to": "East", "width": 900},
+               {"name": "West door", "from": "Hall", "to": "West", "width": 900},
+               {"name": "East exit", "from": "East", "to": "outside", "width": 250},
+               {"name": "West exit", "from": "West", "to": "outside", "width": 250}]}
+    `
+  stdout = """
+    Room loads
+    Room   Use   Area  People
+    Hall   hall   101     101
+    Total                 101
+
+    Doors, with every exit open
+    Door       From  To       Width  Capacity  Own room  Older  On routes  New
+    East door  Hall  East       900       180       101  pass          51  pass
+    West door  Hall  West       900       180       101  pass          50  pass
+    East exit  East  outside    250        50         0  pass          51  FAIL  overlooked
+    West exit  West  outside    250        50         0  pass          50  pass
+
+    With every exit open: FAIL
+      At exits: 101 (East exit: 51, West exit: 50)
+      No route: 0
+      Overloaded: East exit carries 51, capacity 50 (overlooked)
+        Fed by: Hall
+
+    With East exit unavailable: FAIL
+      At exits: 101 (West exit: 101)
+      No route: 0
+      Overloaded: West exit carries 101, capacity 50 (overlooked)
+        Fed by: Hall
+
+    With West exit unavailable: FAIL
+      At exits: 101 (East exit: 101)
+      No route: 0
+      Overloaded: East exit carries 101, capacity 50 (overlooked)
+        Fed by: Hall
+
+    Doors that the older check overlooked
+      East exit: with every exit open; with West exit unavailable
+      West exit: with East exit unavailable
+
+    Result: FAIL with every exit open; with East exit unavailable; with West exit unavailable
+
+    """
+  expect command.run(plan) == CommandResult { exit_code: 1, stdout }
+}
+
+test "counts that are corrected to fit aren't said to be directed" with scenarios {
+  plan = `
+    {"rooms": [{"name": "Hall", "use": "hall", "area": 101}],
+     "corridors": ["East", "West"],
+     "doors": [{"name": "East door", "from": "Hall", "to": "East", "width": 900},
+               {"name": "West door", "from": "Hall", "to": "West", "width": 900},
+               {"name": "East exit", "from": "East", "to": "outside", "width": 250},
+               {"name": "West exit", "from": "West", "to": "outside", "width": 255}]}
+    `
+  stdout = """
+    Room loads
+    Room   Use   Area  People
+    Hall   hall   101     101
+    Total                 101
+
+    Doors, with every exit open
+    Door       From  To       Width  Capacity  Own room  Older  On routes  New
+    East door  Hall  East       900       180       101  pass          50  pass
+    West door  Hall  West       900       180       101  pass          51  pass
+    East exit  East  outside    250        50         0  pass          50  pass
+    West exit  West  outside    255        51         0  pass          51  pass
+
+    With every exit open: pass
+      At exits: 101 (East exit: 50, West exit: 51)
+      No route: 0
+
+    With East exit unavailable: FAIL
+      At exits: 101 (West exit: 101)
+      No route: 0
+      Overloaded: West exit carries 101, capacity 51 (overlooked)
+        Fed by: Hall
+      Bottleneck: load 101, capacity 51, short by 50
+        Rooms: Hall
+        Doors: West exit
+
+    With West exit unavailable: FAIL
+      At exits: 101 (East exit: 101)
+      No route: 0
+      Overloaded: East exit carries 101, capacity 50 (overlooked)
+        Fed by: Hall
+      Bottleneck: load 101, capacity 50, short by 51
+        Rooms: Hall
+        Doors: East exit
+
+    Doors that the older check overlooked
+      East exit: with West exit unavailable
+      West exit: with East exit unavailable
+
+    Result: FAIL with East exit unavailable; with West exit unavailable
+
+    """
+  expect command.run(plan, arguments: "--directed code plan")
+    == CommandResult { exit_code: 1, stdout }
+}

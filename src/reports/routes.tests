@@ -46,3 +46,107 @@ test "a building passes only if it can do without any one exit" with scenarios {
   )
   expect one_exit.stdout.ends_with("\nResult: FAIL with Front unavailable\n")
 }
+
+test "decimals are exact, down to a millionth" with scenarios {
+  code = `{"area_per_person": {"seats": 0.7}, "width_per_person": 0.2}`
+  plan = `
+    {"rooms": [{"name": "Booth", "use": "seats", "area": 2.1}],
+     "corridors": [],
+     "doors": [{"name": "Front", "from": "Booth", "to": "outside", "width": 0.6},
+               {"name": "Back", "from": "Booth", "to": "outside", "width": 0.599999}]}
+    `
+  stdout = """
+    Room loads
+    Room   Use    Area  People
+    Booth  seats   2.1       3
+    Total                    3
+
+    Doors, with every exit open
+    Door   From   To          Width  Capacity  Own room  Older  On routes  New
+    Front  Booth  outside       0.6         3         3  pass           2  pass
+    Back   Booth  outside  0.599999         2         3  FAIL           1  pass  cleared
+
+    With every exit open: pass
+      At exits: 3 (Front: 2, Back: 1)
+      No route: 0
+
+    With Front unavailable: FAIL
+      At exits: 3 (Back: 3)
+      No route: 0
+      Overloaded: Back carries 3, capacity 2
+        Fed by: Booth
+
+    With Back unavailable: pass
+      At exits: 3 (Front: 3)
+      No route: 0
+
+    Doors that the older check overlooked
+      None
+
+    Result: FAIL with Front unavailable
+
+    """
+  expect command.run(plan, code) == CommandResult { exit_code: 1, stdout }
+}
+
+test "a door into a dead end is unused, and a room is listed after those that lead to it"
+    with scenarios {
+  plan = `
+    {"rooms": [{"name": "Foyer", "use": "hall", "area": 20},
+               {"name": "Shop", "use": "hall", "area": 30},
+               {"name": "Hall", "use": "hall", "area": 100}],
+     "corridors": ["Yard", "Passage"],
+     "doors": [{"name": "Front", "from": "Foyer", "to": "outside", "width": 900},
+               {"name": "Side", "from": "Foyer", "to": "outside", "width": 600},
+               {"name": "Shop front", "from": "Shop", "to": "outside", "width": 800},
+               {"name": "Shop back", "from": "Shop", "to": "outside", "width": 800},
+               {"name": "Passage door", "from": "Passage", "to": "Foyer", "width": 900},
+               {"name": "Yard door", "from": "Hall", "to": "Yard", "width": 400},
+               {"name": "Hall door", "from": "Hall", "to": "Passage", "width": 900}]}
+    `
+  stdout = """
+    Room loads
+    Room   Use   Area  People
+    Shop   hall    30      30
+    Hall   hall   100     100
+    Foyer  hall    20      20
+    Total                 150
+
+    Doors, with every exit open
+    Door          From     To       Width  Capacity  Own room  Older  On routes  New
+    Shop front    Shop     outside    800       160        30  pass          15  pass
+    Shop back     Shop     outside    800       160        30  pass          15  pass
+    Yard door     Hall     Yard       400        80       100  FAIL           0  unused
+    Hall door     Hall     Passage    900       180       100  pass         100  pass
+    Passage door  Passage  Foyer      900       180         0  pass         100  pass
+    Front         Foyer    outside    900       180        20  pass          72  pass
+    Side          Foyer    outside    600       120        20  pass          48  pass
+
+    With every exit open: pass
+      At exits: 150 (Shop front: 15, Shop back: 15, Front: 72, Side: 48)
+      No route: 0
+
+    With Shop front unavailable: pass
+      At exits: 150 (Shop back: 30, Front: 72, Side: 48)
+      No route: 0
+
+    With Shop back unavailable: pass
+      At exits: 150 (Shop front: 30, Front: 72, Side: 48)
+      No route: 0
+
+    With Front unavailable: pass
+      At exits: 150 (Shop front: 15, Shop back: 15, Side: 120)
+      No route: 0
+
+    With Side unavailable: pass
+      At exits: 150 (Shop front: 15, Shop back: 15, Front: 120)
+      No route: 0
+
+    Doors that the older check overlooked
+      None
+
+    Result: pass
+
+    """
+  expect command.run(plan) == CommandResult { exit_code: 0, stdout }
+}

@@ -345,3 +345,43 @@ test "a stair factor changes nothing in a plan with no stairs" with scenarios {
     """
   expect command.run(plan, code_with_stairs("7.6")) == CommandResult { exit_code: 0, stdout }
 }
+
+test "a stair factor below that of doors can clear a stair" with scenarios {
+  plan = `
+    {"rooms": [{"name": "Hall", "use": "hall", "area": 200}],
+     "corridors": [],
+     "doors": [{"name": "Steps", "from": "Hall", "to": "outside", "width": 800, "stair": true},
+               {"name": "Front", "from": "Hall", "to": "outside", "width": 1200}]}
+    `
+  stdout = """
+    Room loads
+    Room   Use   Area  People
+    Hall   hall   200     200
+    Total                 200
+
+    Doors, with every exit open
+    Door   From  To       Width  Capacity  Own room  Older  On routes  New
+    Steps  Hall  outside    800       200       200  FAIL          80  pass  cleared
+    Front  Hall  outside   1200       240       200  pass         120  pass
+    Stairs, at 4 per person: Steps
+
+    With every exit open: pass
+      At exits: 200 (Steps: 80, Front: 120)
+      No route: 0
+
+    With Steps unavailable: pass
+      At exits: 200 (Front: 200)
+      No route: 0
+
+    With Front unavailable: pass
+      At exits: 200 (Steps: 200)
+      No route: 0
+
+    Doors that the older check overlooked
+      None
+
+    Result: pass
+
+    """
+  expect command.run(plan, code_with_stairs("4")) == CommandResult { exit_code: 0, stdout }
+}
