@@ -1,11 +1,10 @@
 #!/usr/bin/env python3
 """Runs the built program with --directed on towers of 2,000 rooms and 20 exits, with crowds of any size."""
 
-import json
-import os
 import re
-import subprocess
-from pathlib import Path
+
+import program
+from program import Plan, door_name
 
 ROOMS, EXITS = 2000, 20
 
@@ -26,53 +25,40 @@ def tower(floors, scale, north_share, south_share, room_share=2):
     return loads, corridors, [(start, end, int(width)) for start, end, width in routes]
 
 
-def run(loads, corridors, routes, stair_factor):
+def run_directed(loads, corridors, routes, stair_factor):
     """Returns the exit code, each door's count with every exit open, and the report's cases."""
-    code = {"area_per_person": {"any": 1}, "width_per_person": 1}
-    plan = {
-        "rooms": [{"name": name, "use": "any", "area": load} for name, load in loads.items()],
-        "corridors": corridors,
-        "doors": [{"name": f"D{at}", "from": start, "to": end, "width": width} for at, (start, end, width) in enumerate(routes)],
-    }
+    plan, factors = Plan(loads, corridors, routes), {"area_per_person": 1, "width_per_person": 1}
     if stair_factor:
         # The flights become stairs, and are widened to keep their capacities.
-        code["stair_width_per_person"] = stair_factor
-        for door in plan["doors"]:
-            if door["from"].startswith(("North", "South")):
-                door.update(stair=True, width=door["width"] * stair_factor)
-    Path("code").write_text(json.dumps(code))
-    Path("plan").write_text(json.dumps(plan))
+        factors["stair_width_per_person"] = stair_factor
+        plan.stairs = {at for at, (start, _, _) in enumerate(routes) if start.startswith(("North", "South"))}
+        plan.routes = [(start, end, width * stair_factor if at in plan.stairs else width) for at, (start, end, width) in enumerate(routes)]
 
-    # This is processor time, since other scripts run alongside.
-    before = os.times().children_user
-    ran = subprocess.run([os.environ["PROGRAM"], "--directed", "code", "plan"], capture_output=True, text=True)
-    assert os.times().children_user - before < 20
-    assert "\nResult: " in ran.stdout, ran.stderr
-
-    _, table, *cases, _, _ = ran.stdout.split("\n\n")
-    rows = [re.split(r"  +", row) for row in table.splitlines()[2:]]
+    ran = program.run(plan, "--directed", **factors)
+    assert ran.seconds < 20
     if stair_factor:
-        [last_line] = rows.pop()
-        stairs = [row[0] for row in rows if row[1].startswith(("North", "South"))]
-        assert last_line == f"Stairs, at {stair_factor} per person: {', '.join(stairs)}"
+        stairs = [row["Door"] for row in ran.door_rows() if row["From"].startswith(("North", "South"))]
+        assert ran.door_table()[-1] == f"Stairs, at {stair_factor} per person: {', '.join(stairs)}"
+
+    cases = ran.cases()
     assert len(cases) == 1 + EXITS and all(f"  At exits: {sum(loads.values())} (" in case for case in cases)
-    return ran.returncode, {row[0]: int(row[7]) for row in rows}, cases
+    return ran.exit_code, ran.counts(), cases
 
 
 def check_directed(loads, corridors, routes, stair_factor=None):
-    code, counts, cases = run(loads, corridors, routes, stair_factor)
+    code, counts, cases = run_directed(loads, corridors, routes, stair_factor)
     assert code == 0 and all(case.splitlines()[0].endswith(": pass if directed") for case in cases)
 
     inside = {**dict.fromkeys([*corridors, "outside"], 0), **loads}
     for at, (start, end, width) in enumerate(routes):
-        assert counts[f"D{at}"] <= width
-        inside[start] -= counts[f"D{at}"]
-        inside[end] += counts[f"D{at}"]
+        assert counts[door_name(at)] <= width
+        inside[start] -= counts[door_name(at)]
+        inside[end] += counts[door_name(at)]
     assert inside.pop("outside") == sum(loads.values()) and not any(inside.values())
 
 
 def check_too_small(loads, corridors, routes, bottlenecks, shortfall, stair_factor=None):
-    code, _, cases = run(loads, corridors, routes, stair_factor)
+    code, _, cases = run_directed(loads, corridors, routes, stair_factor)
     for case in cases:
         short_by = [int(people) for people in re.findall(r"short by (\d+)", case)]
         assert code == 1 and len(short_by) == bottlenecks and sum(short_by) == shortfall

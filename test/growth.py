@@ -1,10 +1,8 @@
 #!/usr/bin/env python3
 """Checks that overloaded doors cost no more time than it takes to report them, in plans of each shape."""
 
-import json
-import os
-import subprocess
-from pathlib import Path
+import program
+from program import Plan
 
 WIDE, NARROW = 10**7, 0.9  # The narrow ones are what a plan in metres has, by a code in millimetres.
 
@@ -30,20 +28,11 @@ def branches():
 
 
 def time_per_byte(rooms, corridors, routes, width):
-    """Processor time, over the size of the plan and the report. Other scripts run alongside."""
-    Path("code").write_text(json.dumps({"area_per_person": {"office": 10}, "width_per_person": 5}))
-    plan = {
-        "rooms": [{"name": name, "use": "office", "area": 25} for name in rooms],
-        "corridors": corridors,
-        "doors": [{"name": f"Door {at}", "from": start, "to": end, "width": width} for at, (start, end) in enumerate(routes)],
-    }
-    Path("plan").write_text(json.dumps(plan))
-
-    before = os.times().children_user
-    ran = subprocess.run([os.environ["PROGRAM"], "code", "plan"], capture_output=True, text=True)
-    assert "\nResult: " in ran.stdout, ran.stderr
-    assert ("  Overloaded: " in ran.stdout) == (width == NARROW)
-    return (os.times().children_user - before) / (Path("plan").stat().st_size + len(ran.stdout))
+    """Processor time, over the size of the plan and the report."""
+    plan = Plan(dict.fromkeys(rooms, 25), corridors, [(start, end, width) for start, end in routes])
+    ran = program.run(plan, area_per_person=10, width_per_person=5)
+    assert ("  Overloaded: " in ran.report) == (width == NARROW)
+    return ran.seconds / (ran.plan_bytes + len(ran.report))
 
 
 slow = []

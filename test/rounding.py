@@ -1,16 +1,17 @@
 #!/usr/bin/env python3
 """Runs the built program on towers of 2,000 rooms and 20 exits in which rounding adds up, with crowds of any size."""
 
-import json
 import math
-import os
 import re
-import subprocess
 from collections import defaultdict
+from decimal import Decimal
 from fractions import Fraction
-from pathlib import Path
+
+import program
+from program import Plan, door_name
 
 ROOMS, EXITS = 2000, 20
+MILLIONTH = Decimal("0.000001")
 
 
 def exact_shares(loads, routes):
@@ -41,34 +42,25 @@ def tower(floors, load, west_spare):
 
 
 def check(loads, corridors, routes, passes):
-    """Areas are loads and widths are capacities, in the millionths that allow the largest crowd."""
-    plan = {
-        "rooms": [{"name": name, "use": "any", "area": f"<{load}>"} for name, load in loads.items()],
-        "corridors": corridors,
-        "doors": [{"name": f"D{at}", "from": start, "to": end, "width": f"<{width}>"} for at, (start, end, width) in enumerate(routes)],
-    }
-    Path("code").write_text('{"area_per_person": {"any": 0.000001}, "width_per_person": 0.000001}')
-    Path("plan").write_text(re.sub(r'"<(\d+)>"', r"\1e-6", json.dumps(plan)))
+    """Widths are given as capacities. A person takes a millionth of each measure, which allows the largest crowd."""
+    areas = {room: load * MILLIONTH for room, load in loads.items()}
+    plan = Plan(areas, corridors, [(start, end, capacity * MILLIONTH) for start, end, capacity in routes])
+    ran = program.run(plan, area_per_person=MILLIONTH, width_per_person=MILLIONTH)
+    assert ran.seconds < 20
+    assert ran.exit_code == (0 if passes else 1), ran.stderr
 
-    # This is processor time, since other scripts run alongside.
-    before = os.times().children_user
-    ran = subprocess.run([os.environ["PROGRAM"], "code", "plan"], capture_output=True, text=True)
-    assert os.times().children_user - before < 20
-    assert ran.returncode == (0 if passes else 1), ran.stderr
-
-    _, table, *cases, _, _ = ran.stdout.split("\n\n")
-    counts = {row[0]: int(row[7]) for row in (re.split(r"  +", row) for row in table.splitlines()[2:])}
+    counts, cases = ran.counts(), ran.cases()
     too_narrow = set()
     for at, share in enumerate(exact_shares(loads, routes)):
         capacity = routes[at][2]
-        assert math.floor(share) <= counts[f"D{at}"] <= (capacity if passes else math.ceil(share))
+        assert math.floor(share) <= counts[door_name(at)] <= (capacity if passes else math.ceil(share))
         if math.floor(share) > capacity:
-            too_narrow.add(f"D{at}")
+            too_narrow.add(door_name(at))
 
     assert len(cases) == 1 + EXITS
     for case in cases:
         assert f"  At exits: {sum(loads.values())} (" in case
-        assert set(re.findall(r"Overloaded: (D\d+)", case)) == too_narrow
+        assert set(re.findall(r"Overloaded: (.*) carries", case)) == too_narrow
 
 
 # Each load is 3 more than a multiple of 35, and the last makes nearly the most people that can be counted.
