@@ -29,6 +29,7 @@ pub fn turns(leads_into: Graph, room_count: Size) -> List<Size> {
 // A corridor takes the place of the first room that it leads to, and otherwise comes last. If they
 // all came last, a room that's entered by a corridor would be held back behind every other room.
 fn places_in_plan(leads_into: Graph, room_count: Size) -> List<Int> {
+  // allow(slow-guard): It checks that each room is in the graph, which is one pass for each plan.
   first_room = leads_into.first_goal(List.filled_by(room_count, room => room))
   List.filled_by(leads_into.node_count, space => {
     if space < room_count { space } else { first_room[space] else room_count }
