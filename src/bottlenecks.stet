@@ -6,6 +6,7 @@ import ./older { People }
 import ./overloads
 import ./routes
 import ./sharings
+import ./positions
 
 // These are positions among a building's spaces and doors, in order.
 pub data Bottleneck {
@@ -17,8 +18,8 @@ pub data Bottleneck {
 
 // Whether its spaces have routes, its doors are all the usable ones out of them, and it adds up.
 pub spec fn Bottleneck.is_real(self, site: Building, loads: [People], is_open: [Bool]) -> Bool {
-  overloads.is_in_order(@spaces, site.spaces.size)
-    and overloads.is_in_order(@doors, site.doors.size)
+  positions.is_in_order(@spaces, site.spaces.size)
+    and positions.is_in_order(@doors, site.doors.size)
     and (every space in @spaces { routes.leads_to(site, is_open, space, site.spaces.size) })
     and (every at, door in site.doors {
       @doors.has(at)
@@ -101,8 +102,8 @@ fn Bottleneck.new(
 // Looks only at these spaces' own doors, since a plan can have as many bottlenecks as rooms.
 fn doors_out_of(site: Building, is_open: [Bool], has_route: [Bool], spaces: [Size]) -> List<Size> {
   require is_open.size == site.doors.size and has_route.size == site.spaces.size + 1
-  proved require overloads.is_in_order(spaces, site.spaces.size)
-  claim overloads.is_in_order(result, site.doors.size)
+  proved require positions.is_in_order(spaces, site.spaces.size)
+  claim positions.is_in_order(result, site.doors.size)
   claim every at, door in site.doors {
     result.has(at)
       == (is_open[at] and has_route[door.to] and spaces.has(door.from) and not spaces.has(door.to))
@@ -111,7 +112,7 @@ fn doors_out_of(site: Building, is_open: [Bool], has_route: [Bool], spaces: [Siz
   inside = Set.of(spaces)
   var doors = List<Size>()
   for done, space in spaces {
-    invariant overloads.is_in_order(doors, site.doors.size)
+    invariant positions.is_in_order(doors, site.doors.size)
     invariant every at, door in site.doors {
       doors.has(at)
         == (is_open[at]
@@ -122,7 +123,7 @@ fn doors_out_of(site: Building, is_open: [Bool], has_route: [Bool], spaces: [Siz
 
     ways = evacuation.ways_out(site, space, is_open, has_route)
     leading_out = ways.filter(door => not inside.has(site.doors[door].to))
-    prove overloads.is_in_order(leading_out, site.doors.size)
+    prove positions.is_in_order(leading_out, site.doors.size)
     prove every earlier in doors { site.doors[earlier].from < space }
     prove every earlier in doors {
       every later in leading_out { earlier < later }
@@ -152,7 +153,7 @@ pub proof fn rules_out(
     .map(space => if bottleneck.spaces.has(space) { 1 } else { 0 })
   prove sharings.earnings(site, flow.through, prices) == bottleneck.load by {
     sharings.earnings_by_space(site, flow.through, prices)
-    overloads.sum_over_positions(bottleneck.spaces, prices.size, space => load_of(loads, space))
+    positions.sum_over_positions(bottleneck.spaces, prices.size, space => load_of(loads, space))
     sum_same(
       range_list(0, prices.size),
       space => sharings.price(prices, space) * sharings.net_leaving(site, flow.through, space),
@@ -161,7 +162,7 @@ pub proof fn rules_out(
   }
 
   prove sharings.earnings(site, flow.through, prices) <= bottleneck.capacity by {
-    overloads.sum_over_positions(bottleneck.doors, site.doors.size, door => capacity_of(site, door))
+    positions.sum_over_positions(bottleneck.doors, site.doors.size, door => capacity_of(site, door))
     sum_le(
       range_list(0, site.doors.size),
       door => sharings.earned_at(site, flow.through, prices, door),

@@ -6,6 +6,7 @@ import ./crowds
 import ./older { People }
 import ./overloads
 import ./routes
+import ./positions
 
 pub data Evacuation {
   through: List<People>,    // for each door
@@ -401,7 +402,7 @@ proof fn totals_of_ways(
   widths: [crowds.Width],
   capacities: [People],
 ) {
-  require overloads.is_in_order(ways, site.doors.size)
+  require positions.is_in_order(ways, site.doors.size)
   require every at, door in site.doors {
     ways.has(at) == (door.from == space and is_usable(site, is_open, at))
   }
@@ -418,6 +419,6 @@ proof fn totals_of_ways(
   prove widths.sum() == ways.sum(at => width_at(site, is_open, space, at))
   prove capacities.sum() == ways.sum(at => room_at(site, is_open, space, at))
 
-  overloads.sum_over_positions(ways, site.doors.size, at => width_at(site, is_open, space, at))
-  overloads.sum_over_positions(ways, site.doors.size, at => room_at(site, is_open, space, at))
+  positions.sum_over_positions(ways, site.doors.size, at => width_at(site, is_open, space, at))
+  positions.sum_over_positions(ways, site.doors.size, at => room_at(site, is_open, space, at))
 }

@@ -3,19 +3,13 @@ import ./building { Building }
 import ./evacuation { Evacuation }
 import ./older { People }
 import ./routes
+import ./positions
 
 // These are positions among a building's doors and spaces.
 pub data Overload { door: Size, fed_by: List<Size> }
 
 pub spec fn is_too_narrow(site: Building, door: building.Door, people: Int) -> Bool {
   people * site.per_person(door) > door.width.units
-}
-
-// Whether these are positions in a list of that size, in order and with none repeated.
-pub spec fn is_in_order(positions: [Size], size: Int) -> Bool {
-  every i, position in positions {
-    position < size and every j in 0..i { positions[j] < position }
-  }
 }
 
 pub fn find(site: Building, loads: [People], flow: Evacuation) -> List<Overload> {
@@ -29,7 +23,7 @@ pub fn find(site: Building, loads: [People], flow: Evacuation) -> List<Overload>
   // **Each names the rooms feeding it,** and there's always at least one.
   claim every overload in result { names_feeders(overload, site, loads, doors_in_use(flow)) }
 
-  claim is_in_order(result.map(overload => overload.door), site.doors.size)
+  claim positions.is_in_order(result.map(overload => overload.door), site.doors.size)
 
   is_used = doors_in_use(flow)
   ways_in = routes.doors_into_each(site, is_used)
@@ -75,7 +69,7 @@ pub spec fn names_feeders(
 ) -> Bool {
   overload.door < site.doors.size
     and overload.fed_by.size > 0
-    and is_in_order(overload.fed_by, loads.size)
+    and positions.is_in_order(overload.fed_by, loads.size)
     and every room in 0..loads.size {
       overload.fed_by.has(room) == feeds(site, loads, is_used, room, site.doors[overload.door].from)
     }
@@ -91,7 +85,7 @@ fn rooms_feeding(
   require loads.size == site.spaces.size and space < loads.size
   proved require routes.are_ways_in(ways_in, site, is_used)
   claim every room in 0..loads.size { result.has(room) == feeds(site, loads, is_used, room, space) }
-  claim is_in_order(result, loads.size)
+  claim positions.is_in_order(result, loads.size)
 
   var rooms =
     routes.upstream_of(site, is_used, ways_in, space).into_list().filter(room => loads[room] > 0)
@@ -129,20 +123,4 @@ proof fn some_room_feeds(
       is some(way_in) {
     some_room_feeds(site, loads, flow, is_used, way_in, goal)
   }
-}
-
-pub proof fn sum_over_positions(positions: [Size], size: Size, f: fn(Int) -> Int) {
-  require is_in_order(positions, size)
-  decreases size
-  claim positions.sum(at => f(at))
-    == range_list(0, size).sum(at => if positions.has(at) { f(at) } else { 0 })
-
-  if size == 0 { return }
-  earlier = if positions.last() == size - 1 { positions[..positions.size - 1] } else { positions }
-  sum_over_positions(earlier, size - 1, f)
-  sum_same(
-    range_list(0, size - 1),
-    at => if earlier.has(at) { f(at) } else { 0 },
-    at => if positions.has(at) { f(at) } else { 0 },
-  )
 }

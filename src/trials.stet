@@ -9,6 +9,7 @@ import ./rounding
 import ./routes
 import ./shares
 import ./sharings
+import ./positions
 
 pub data Trial {
   closed: Size?,  // the exit that's unavailable, if any
@@ -108,7 +109,7 @@ pub fn Trial.run(
     overloads.names_feeders(overload, site, loads, overloads.doors_in_use(result.flow))
   }
 
-  claim overloads.is_in_order(result.overloads.map(overload => overload.door), site.doors.size)
+  claim positions.is_in_order(result.overloads.map(overload => overload.door), site.doors.size)
 
   // **Rounding up fails a door only if no sharing fits** that gives every door its share, and only
   // if the first counts don't stand.
