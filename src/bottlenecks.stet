@@ -3,10 +3,9 @@ import graph { Graph }
 import ./building { Building }
 import ./evacuation { Evacuation }
 import ./older { People }
-import ./overloads
+import ./positions
 import ./routes
 import ./sharings
-import ./positions
 
 // These are positions among a building's spaces and doors, in order.
 pub data Bottleneck {

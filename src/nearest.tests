@@ -1,12 +1,13 @@
+import ./first_counts
 import ./sketch { hall }
 
 fn ranges_of(ends: [(Int, Int)]) -> List<Range> {
   ends.map(((least, most)) => Range { least, most })
 }
 
-// Starts from the split by width, which puts 50 on each door.
+// Starts from the first counts, which put 50 on each door.
 fn nearest_within(ends: [(Int, Int)]) -> Nearest {
-  start = evacuation.evacuate(hall(), [150, 0, 0], [true; 5])
+  start = first_counts.find(hall(), [150, 0, 0], [true; 5])
   find(hall(), [150, 0, 0], [true; 5], ranges_of(ends), start)
 }
 

@@ -2,8 +2,8 @@
 import ./building { Building }
 import ./evacuation { Evacuation }
 import ./older { People }
-import ./routes
 import ./positions
+import ./routes
 
 // These are positions among a building's doors and spaces.
 pub data Overload { door: Size, fed_by: List<Size> }

@@ -1,10 +1,11 @@
+import ./first_counts
 import ./sketch
 
 // Describes each overloaded door, with every door open.
 fn overloaded(spaces: [(Str, Int)], doors: [(Str, Str, Int)]) -> List<Text> {
   site = sketch.build(spaces, doors)
   loads = older.survey(site).loads
-  flow = evacuation.evacuate(site, loads, List.filled(site.doors.size, true))
+  flow = first_counts.find(site, loads, List.filled(site.doors.size, true))
   find(site, loads, flow).map(overload => {
     rooms = overload.fed_by.map(room => site.spaces[room].name)
     "{site.doors[overload.door].name}: {rooms.join(" ")}"

@@ -1,15 +1,15 @@
-import ./evacuation
+import ./first_counts
 import ./sketch
 
 // Searches with every door open. The spaces and doors have to be given in their tables' order.
 fn proposal(spaces: [(Str, Int)], doors: [(Str, Str, Int)]) -> Proposal {
   site = sketch.build(spaces, doors)
   loads = spaces.map(((_, load)) => People(load))
-  by_width = evacuation.evacuate(site, loads, List.filled(doors.size, true))
+  start = first_counts.find(site, loads, List.filled(doors.size, true))
   propose(
     site,
     site.doors.map(door => Range { least: 0, most: site.capacity(door) }),
-    by_width.through,
+    start.through,
   )
 }
 

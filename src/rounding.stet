@@ -2,6 +2,7 @@
 // counts are corrected if they'd pass a door that's too narrow, or overload one that isn't.
 import ./building { Building }
 import ./evacuation { Evacuation }
+import ./first_counts
 import ./nearest
 import ./older { People }
 import ./overloads
@@ -45,23 +46,23 @@ pub fn split_by_width(site: Building, loads: [People], is_open: [Bool]) -> Evacu
   claim sharings.is_sharing(result, site, loads, is_open)
 
   // **The first counts stand** if they overload just the doors that are too narrow.
-  spec first_counts = evacuation.evacuate(site, loads, is_open)
+  spec uncorrected = first_counts.find(site, loads, is_open)
   spec door_shares = shares.rounded(site, loads, is_open)
-  claim if may_stand(first_counts, site, door_shares) { result == first_counts }
+  claim if may_stand(uncorrected, site, door_shares) { result == uncorrected }
 
   // Otherwise, if some sharing fits and gives every door its share, **the nearest is used.**
-  claim may_stand(first_counts, site, door_shares) or every other: Evacuation {
+  claim may_stand(uncorrected, site, door_shares) or every other: Evacuation {
     if fits_with_shares(other, site, loads, is_open, door_shares) {
       fits_with_shares(result, site, loads, is_open, door_shares)
-        and sharings.change(result.through, first_counts.through)
-          <= sharings.change(other.through, first_counts.through)
+        and sharings.change(result.through, uncorrected.through)
+          <= sharings.change(other.through, uncorrected.through)
     }
   }
 
   // If none does, **each share is rounded up or down,** as near to the first counts as can be.
-  claim may_stand(first_counts, site, door_shares)
+  claim may_stand(uncorrected, site, door_shares)
     or fits_with_shares(result, site, loads, is_open, door_shares)
-    or nearest.is_nearest(result, site, loads, is_open, door_shares, first_counts)
+    or nearest.is_nearest(result, site, loads, is_open, door_shares, uncorrected)
 
   // Whichever it is, a door that's too narrow is overloaded, and one with room for its share isn't.
   claim every at, door in site.doors {
@@ -72,7 +73,7 @@ pub fn split_by_width(site: Building, loads: [People], is_open: [Bool]) -> Evacu
     }
   }
 
-  first = evacuation.evacuate(site, loads, is_open)
+  first = first_counts.find(site, loads, is_open)
   rounded = shares.rounded(site, loads, is_open)
   if stands(first, site, rounded) { return first }
   if nearest_that_fits(site, loads, is_open, rounded, first) is some(flow) { return flow }

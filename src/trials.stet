@@ -3,13 +3,14 @@ import ./bottlenecks { Bottleneck }
 import ./building { Building }
 import ./directing
 import ./evacuation { Evacuation }
+import ./first_counts
 import ./older { People, Survey }
 import ./overloads { Overload }
+import ./positions
 import ./rounding
 import ./routes
 import ./shares
 import ./sharings
-import ./positions
 
 pub data Trial {
   closed: Size?,  // the exit that's unavailable, if any
@@ -82,15 +83,15 @@ pub fn Trial.run(
   // out.
   spec rounded = shares.rounded(site, loads, open_doors(site, closed))
   spec stands =
-    rounding.may_stand(evacuation.evacuate(site, loads, open_doors(site, closed)), site, rounded)
+    rounding.may_stand(first_counts.find(site, loads, open_doors(site, closed)), site, rounded)
   claim result.is_directed() or not stands or every space in 0..loads.size {
-    evacuation.divides_by_width(site, open_doors(site, closed), result.flow.through, space)
+    first_counts.splits_its_crowd(site, open_doors(site, closed), result.flow.through, space)
   }
 
   // **With no stairs, no door is skipped.** Nor is one if every door out of its space is a stair.
   claim result.is_directed() or not stands or every space in 0..loads.size {
-    if evacuation.has_one_factor(site, space) {
-      evacuation.divides_by_width_alone(site, open_doors(site, closed), result.flow.through, space)
+    if first_counts.has_one_factor(site, space) {
+      first_counts.skips_no_door(site, open_doors(site, closed), result.flow.through, space)
     }
   }
 
@@ -123,9 +124,9 @@ pub fn Trial.run(
   // else their factors differ and its share was too large before any rounding up.
   claim not stands or every overload in result.overloads {
     evacuation.leaving(site, result.flow.through, site.doors[overload.door].from)
-        > evacuation.room_to_leave(site, open_doors(site, closed), site.doors[overload.door].from)
-      or (not evacuation.has_one_factor(site, site.doors[overload.door].from)
-        and evacuation.has_too_large_a_share(
+        > first_counts.room_to_leave(site, open_doors(site, closed), site.doors[overload.door].from)
+      or (not first_counts.has_one_factor(site, site.doors[overload.door].from)
+        and first_counts.has_too_large_a_share(
           site,
           open_doors(site, closed),
           result.flow.through,

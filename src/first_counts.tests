@@ -14,21 +14,21 @@ fn two_wings() -> Building {
 }
 
 test "people gather in a shared lobby, along with its own load" {
-  expect evacuate(two_wings(), [61, 40, 5, 0], [true; 5])
+  expect find(two_wings(), [61, 40, 5, 0], [true; 5])
     == Evacuation { through: [31, 30, 40, 75, 31], remaining: [0, 0, 0, 0] }
 }
 
 test "nobody walks into a corridor whose exit is closed" {
-  expect evacuate(two_wings(), [61, 40, 5, 0], [true, true, true, true, false])
+  expect find(two_wings(), [61, 40, 5, 0], [true, true, true, true, false])
     == Evacuation { through: [0, 61, 40, 106, 0], remaining: [0, 0, 0, 0] }
 }
 
 test "people with no route remain in their own rooms" {
-  expect evacuate(two_wings(), [61, 40, 5, 0], [true, true, true, false, true])
+  expect find(two_wings(), [61, 40, 5, 0], [true, true, true, false, true])
     == Evacuation { through: [61, 0, 0, 0, 61], remaining: [0, 40, 5, 0] }
 }
 
 test "a room with no door has no route" {
-  expect evacuate(sketch.build([("Vault", 3)], []), [3], [])
+  expect find(sketch.build([("Vault", 3)], []), [3], [])
     == Evacuation { through: [], remaining: [3] }
 }
