@@ -47,8 +47,8 @@ README.md explains the words that are used here.
 - The older check tests a door against its room's whole load, as if it were the only door, and gives
   the same verdict whichever exit is unavailable. It always passes a corridor's doors, since a
   corridor has no load of its own.
-- In the first counts, each door gets its part of the crowd rounded down. The people left over go one
-  at a time to the door that would then be least crowded for its width. In a tie, that's the one
+- In the first counts, each door gets its portion of the crowd rounded down. The people left over go
+  one at a time to the door that would then be least crowded for its width. In a tie, that's the one
   that's first in the plan.
 - A sharing's *change* is the sum, over all doors, of how far each count is from the one that it
   replaces. In a tie any will do, but the same files always give the same report.

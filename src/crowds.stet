@@ -5,7 +5,7 @@ pub type Width = Int where it > 0
 
 // Returns how many people take each door. It's as if they left one by one, each by the door that
 // would then have the fewest people for its width, or the first such door (Jefferson's method).
-// Rounding each door's share by itself could overload one door while another had room.
+// Rounding each door's portion by itself could overload one door while another had room.
 //
 // A stair and a door fill at different rates, so between those even this method could. That's why,
 // if the doors together have room, the people left over by rounding down skip any that's exactly
@@ -21,35 +21,35 @@ pub fn split(crowd: People, widths: [Width], capacities: [People]) -> List<Peopl
   var room: i128 = 0
   for capacity in capacities { room += capacity }
 
-  var shares = rounded_down_shares(crowd, widths)
-  for placed in shares.sum()..crowd {
-    invariant shares.size == widths.size and shares.sum() == placed
-    invariant is_split(shares, crowd, widths, capacities)
+  var counts = rounded_down_counts(crowd, widths)
+  for placed in counts.sum()..crowd {
+    invariant counts.size == widths.size and counts.sum() == placed
+    invariant is_split(counts, crowd, widths, capacities)
 
-    shares[roomiest(shares, widths, capacities, skips_full: crowd <= room)] += 1
+    counts[roomiest(counts, widths, capacities, skips_full: crowd <= room)] += 1
   }
 
-  shares
+  counts
 }
 
-// Each share is rounded as it should be, and they're balanced but for the doors that were skipped.
-// Together with the size of the crowd, this settles every share.
-pub spec fn is_split(shares: [People], crowd: Int, widths: [Width], capacities: [People]) -> Bool {
+// Each count is rounded as it should be, and they're balanced but for the doors that were skipped.
+// Together with the size of the crowd, this settles every count.
+pub spec fn is_split(counts: [People], crowd: Int, widths: [Width], capacities: [People]) -> Bool {
   has_room = crowd <= capacities.sum()
-  shares.size == widths.size and capacities.size == widths.size and every i in 0..shares.size {
-    is_rounded(shares[i], capacities[i], has_room, crowd * widths[i], widths.sum())
-      and every j in 0..shares.size {
-        would_stay(shares[i], widths[i], shares[j], widths[j], j < i)
-          or (has_room and shares[j] == capacities[j])
+  counts.size == widths.size and capacities.size == widths.size and every i in 0..counts.size {
+    is_rounded(counts[i], capacities[i], has_room, crowd * widths[i], widths.sum())
+      and every j in 0..counts.size {
+        would_stay(counts[i], widths[i], counts[j], widths[j], j < i)
+          or (has_room and counts[j] == capacities[j])
       }
   }
 }
 
-// A door's exact share is `part` over `whole`. It gets at least that, rounded down. If that fits,
-// and the doors together have room, it gets no more than its capacity.
-pub spec fn is_rounded(share: Int, capacity: Int, has_room: Bool, part: Int, whole: Int) -> Bool {
-  rounds_down_to_at_most(part, whole, share)
-    and if has_room and rounds_down_to_at_most(part, whole, capacity) { share <= capacity }
+// A door's portion of the crowd is `part` over `whole`. It gets at least that, rounded down. If
+// that fits, and the doors together have room, it gets no more than its capacity.
+pub spec fn is_rounded(count: Int, capacity: Int, has_room: Bool, part: Int, whole: Int) -> Bool {
+  rounds_down_to_at_most(part, whole, count)
+    and if has_room and rounds_down_to_at_most(part, whole, capacity) { count <= capacity }
 }
 
 pub spec fn rounds_down_to_at_most(part: Int, whole: Int, count: Int) -> Bool {
@@ -58,55 +58,55 @@ pub spec fn rounds_down_to_at_most(part: Int, whole: Int, count: Int) -> Bool {
 
 // No door is more crowded than any other would be with one more person, and in a tie the earlier
 // door has that person.
-pub spec fn is_balanced(shares: [People], widths: [Width]) -> Bool {
-  shares.size == widths.size and every i in 0..shares.size {
-    every j in 0..shares.size {
-      would_stay(shares[i], widths[i], shares[j], widths[j], j < i)
+pub spec fn is_balanced(counts: [People], widths: [Width]) -> Bool {
+  counts.size == widths.size and every i in 0..counts.size {
+    every j in 0..counts.size {
+      would_stay(counts[i], widths[i], counts[j], widths[j], j < i)
     }
   }
 }
 
 // Whether the last person at one door had no reason to take the other.
 pub spec fn would_stay(
-  share: Int,
+  count: Int,
   width: Int,
-  other_share: Int,
+  other_count: Int,
   other_width: Int,
   other_is_first: Bool,
 ) -> Bool {
   if other_is_first {
-    share * other_width < (other_share + 1) * width
+    count * other_width < (other_count + 1) * width
   } else {
-    share * other_width <= (other_share + 1) * width
+    count * other_width <= (other_count + 1) * width
   }
 }
 
 // This leaves fewer people over than there are doors.
-fn rounded_down_shares(crowd: People, widths: [Width]) -> List<People> {
+fn rounded_down_counts(crowd: People, widths: [Width]) -> List<People> {
   require widths.size > 0
   claim result.sum() <= crowd and is_balanced(result, widths)
-  claim every i, share in result {
-    share * widths.sum() <= crowd * widths[i] < (share + 1) * widths.sum()
+  claim every i, count in result {
+    count * widths.sum() <= crowd * widths[i] < (count + 1) * widths.sum()
   }
 
   var total: i128 = 0
   for width in widths { total += width }
 
-  var shares = List<People>()
+  var counts = List<People>()
   for at, width in widths {
-    invariant shares.size == at and shares.sum() * total <= crowd * widths[..at].sum()
-    invariant every i in 0..at { shares[i] == crowd * widths[i] / total }
+    invariant counts.size == at and counts.sum() * total <= crowd * widths[..at].sum()
+    invariant every i in 0..at { counts[i] == crowd * widths[i] / total }
 
-    shares.push(Int(i128(crowd) * width / total))
+    counts.push(Int(i128(crowd) * width / total))
   }
 
   prove every i in 0..widths.size {
-    every j in 0..widths.size { shares[i] * widths[j] < (shares[j] + 1) * widths[i] }
+    every j in 0..widths.size { counts[i] * widths[j] < (counts[j] + 1) * widths[i] }
   } by {
     rounding_down_is_balanced(crowd, total, widths[i], widths[j])
   }
 
-  shares
+  counts
 }
 
 proof fn rounding_down_is_balanced(crowd: Int, total: Int, a: Int, b: Int) {
@@ -117,100 +117,77 @@ proof fn rounding_down_is_balanced(crowd: Int, total: Int, a: Int, b: Int) {
 }
 
 // Returns the first of the doors that one more person would leave least crowded.
-fn roomiest(shares: [People], widths: [Width], capacities: [People], skips_full: Bool) -> Size {
-  require shares.size == widths.size and capacities.size == widths.size and widths.size > 0
-  proved require not skips_full or shares.sum() < capacities.sum()
-  claim result < widths.size and not (skips_full and shares[result] == capacities[result])
+fn roomiest(counts: [People], widths: [Width], capacities: [People], skips_full: Bool) -> Size {
+  require counts.size == widths.size and capacities.size == widths.size and widths.size > 0
+  proved require not skips_full or counts.sum() < capacities.sum()
+  claim result < widths.size and not (skips_full and counts[result] == capacities[result])
   claim every i in 0..widths.size {
-    (shares[result] + 1) * widths[i] <= (shares[i] + 1) * widths[result]
-      or (skips_full and shares[i] == capacities[i])
+    (counts[result] + 1) * widths[i] <= (counts[i] + 1) * widths[result]
+      or (skips_full and counts[i] == capacities[i])
   }
 
   claim every i in 0..result {
-    (shares[result] + 1) * widths[i] < (shares[i] + 1) * widths[result]
-      or (skips_full and shares[i] == capacities[i])
+    (counts[result] + 1) * widths[i] < (counts[i] + 1) * widths[result]
+      or (skips_full and counts[i] == capacities[i])
   }
 
   var best: Size = 0
-  while skips_full and shares[best] == capacities[best] {
+  while skips_full and counts[best] == capacities[best] {
     invariant best < widths.size
-      and every i in 0..best { skips_full and shares[i] == capacities[i] }
+      and every i in 0..best { skips_full and counts[i] == capacities[i] }
     decreases widths.size - best
 
     best += 1
   }
 
   for at in best..widths.size {
-    if skips_full and shares[at] == capacities[at] { continue }
-    if (i128(shares[at]) + 1) * widths[best] < (i128(shares[best]) + 1) * widths[at] { best = at }
+    if skips_full and counts[at] == capacities[at] { continue }
+    if (i128(counts[at]) + 1) * widths[best] < (i128(counts[best]) + 1) * widths[at] { best = at }
   }
 
   best
 }
 
-// So a claim that shares are a split, and add up, says what each of them is.
-pub proof fn only_one_is_balanced(
-  shares: [People],
+// So a claim that counts are a split, and add up, says what each of them is.
+pub proof fn there_is_only_one_split(
+  counts: [People],
   others: [People],
   widths: [Width],
   capacities: [People],
 ) {
-  require is_split(shares, shares.sum(), widths, capacities)
-    and is_split(others, shares.sum(), widths, capacities)
-    and shares.sum() == others.sum()
-  claim shares == others
+  require is_split(counts, counts.sum(), widths, capacities)
+    and is_split(others, counts.sum(), widths, capacities)
+    and counts.sum() == others.sum()
+  claim counts == others
 
   prove every i in 0..widths.size {
-    every j in 0..widths.size { shares[i] <= others[i] or shares[j] >= others[j] }
-  }
-}
-
-// With one width per person, **no door is overloaded** if the doors together have room for the
-// crowd.
-pub proof fn fits_if_there_is_room(
-  crowd: People,
-  widths: [Width],
-  capacities: [People],
-  per_person: Width,
-  door: Size,
-) {
-  require capacities.size == widths.size
-  require every i, width in widths { capacities[i] == width / per_person }
-  require door < widths.size and crowd <= capacities.sum()
-  claim split(crowd, widths, capacities)[door] <= widths[door] / per_person
-
-  // If this door were over its capacity, the balance would make every other one full.
-  shares = split(crowd, widths, capacities)
-  if shares[door] > widths[door] / per_person {
-    prove every i in 0..widths.size { shares[i] >= widths[i] / per_person } by {
-      full_beside_overloaded(shares[door], widths[door], shares[i], widths[i], per_person)
-    }
+    every j in 0..widths.size { counts[i] <= others[i] or counts[j] >= others[j] }
   }
 }
 
 pub proof fn full_beside_overloaded(
-  share: Int,
+  count: Int,
   width: Int,
-  other_share: Int,
+  other_count: Int,
   other_width: Int,
   per_person: Int,
 ) {
-  require width > 0 and other_width > 0 and per_person > 0 and other_share >= 0
-  require share > width / per_person
-  require share * other_width <= (other_share + 1) * width
-    or other_share == other_width / per_person
-  claim other_share >= other_width / per_person
+  require width > 0 and other_width > 0 and per_person > 0 and other_count >= 0
+  require count > width / per_person
+  require count * other_width <= (other_count + 1) * width
+    or other_count == other_width / per_person
+  claim other_count >= other_width / per_person
 
-  prove share * per_person > width
+  prove count * per_person > width
 }
 
 // With one width per person, nobody who fits at their own door would have taken a full one.
-pub proof fn stays_beside_full(share: Int, width: Int, other_width: Int, per_person: Int) {
-  require width > 0 and other_width > 0 and per_person > 0 and share >= 0
-  claim if share <= width / per_person {
-    share * other_width < (other_width / per_person + 1) * width
+pub proof fn stays_beside_full(count: Int, width: Int, other_width: Int, per_person: Int) {
+  require width > 0 and other_width > 0 and per_person > 0 and count >= 0
+  claim if count <= width / per_person {
+    count * other_width < (other_width / per_person + 1) * width
   }
 
-  if share > width / per_person { return }
-  prove share * per_person * other_width <= width * other_width
+  if count > width / per_person { return }
+  prove count * per_person * other_width <= width * other_width
 }

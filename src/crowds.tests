@@ -9,14 +9,14 @@ expect split_at(5, 0, [1, 2]) == [0, 0]
 // In a tie, the earlier door takes the person who's left over.
 expect split_at(5, 100, [900, 900, 900]) == [34, 33, 33]
 
-// At 5 for each person, these doors hold 180 and 1,000. The exact shares are 180.7 and 999.3.
+// At 5 for each person, these doors hold 180 and 1,000. Their portions are 180.7 and 999.3.
 expect split_at(5, 1180, [904, 5000]) == [180, 1000]
 
-// A stair that holds 157, and a door that holds 160. The stair's exact share of 263 is 157.8.
+// A stair that holds 157, and a door that holds 160. The stair's portion of 263 is 157.8.
 expect split(263, [1200, 800], [157, 160]) == [157, 106]
 expect split(263, [800, 1200], [160, 157]) == [106, 157]
 
-// Nobody skips it if there isn't room for everyone, or if its share of 180.6 overloads it anyway.
+// Nobody skips it if there isn't room for everyone, or if its portion of 180.6 overloads it anyway.
 expect split(263, [1200, 800], [157, 105]) == [158, 105]
 expect split(301, [1200, 800], [157, 160]) == [181, 120]
 
@@ -62,9 +62,9 @@ test "capacities change a split only if rounding would overload a door while the
         crowd <= capacities.sum() and crowd * widths[door] / widths.sum() <= capacities[door]
       })
 
-      shares = split(crowd, widths, capacities)
-      expect should_fit.all(door => shares[door] <= capacities[door])
-      expect (shares == by_width_alone)
+      counts = split(crowd, widths, capacities)
+      expect should_fit.all(door => counts[door] <= capacities[door])
+      expect (counts == by_width_alone)
         == should_fit.all(door => by_width_alone[door] <= capacities[door])
     }
   }

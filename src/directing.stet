@@ -34,14 +34,14 @@ pub fn find(site: Building, loads: [People], is_open: [Bool], by_width: Evacuati
   }
 }
 
-// Whether no door carries more than its capacity.
-pub fn has_room(site: Building, flow: Evacuation) -> Bool {
+// Whether any door carries more than its capacity.
+pub fn is_needed(site: Building, flow: Evacuation) -> Bool {
   require flow.through.size == site.doors.size
-  claim result == sharings.fits(flow, site)
+  claim result != sharings.fits(flow, site)
 
   for at, door in site.doors {
-    if flow.through[at] > site.capacity(door) { return false }
+    if flow.through[at] > site.capacity(door) { return true }
   }
 
-  true
+  false
 }

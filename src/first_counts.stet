@@ -31,12 +31,12 @@ pub fn find(site: Building, loads: [People], is_open: [Bool]) -> Evacuation {
   }
 
   // **No door is overloaded while there's room** at the doors beside it, unless their factors
-  // differ and its share is too large before any rounding up.
+  // differ and its portion is too large before any rounding up.
   claim every at, door in site.doors {
     result.through[at] <= door.width.units / site.per_person(door)
       or leaving(site, result.through, door.from) > room_to_leave(site, is_open, door.from)
       or (not has_one_factor(site, door.from)
-        and has_too_large_a_share(site, is_open, result.through, door))
+        and has_too_large_a_portion(site, is_open, result.through, door))
   } by {
     overloaded_only_if_full(site, is_open, result.through, at)
   }
@@ -60,13 +60,13 @@ pub fn find(site: Building, loads: [People], is_open: [Bool]) -> Evacuation {
     ways = evacuation.ways_out(site, space, is_open, has_route)
     widths: List<crowds.Width> = ways.map(door => site.doors[door].width.units)
     capacities: List<People> = ways.map(door => site.capacity(site.doors[door]))
-    shares = crowds.split(progress.remaining[space], widths, capacities)
+    counts = crowds.split(progress.remaining[space], widths, capacities)
     spec earlier = progress.through
     spec crowd = progress.remaining[space]
     proof totals_of_ways(site, is_open, space, ways, widths, capacities)
     for at, door in ways {
       invariant every i in 0..ways.size {
-        progress.through[ways[i]] == if i < at { shares[i] } else { 0 }
+        progress.through[ways[i]] == if i < at { counts[i] } else { 0 }
       }
 
       invariant every other, people in progress.through {
@@ -76,7 +76,7 @@ pub fn find(site: Building, loads: [People], is_open: [Bool]) -> Evacuation {
       // Everyone is accounted for after each door, and not only at the end.
       invariant evacuation.accounts_for(progress, site, loads)
 
-      invariant progress.remaining[space] == shares[at..].sum()
+      invariant progress.remaining[space] == counts[at..].sum()
       invariant leaving(site, progress.through, space) + progress.remaining[space] == crowd
       invariant every other in 0..space {
         leaving(site, progress.through, other) == leaving(site, earlier, other)
@@ -84,7 +84,7 @@ pub fn find(site: Building, loads: [People], is_open: [Bool]) -> Evacuation {
 
       invariant every other in 0..space { not has_route[other] or progress.remaining[other] == 0 }
 
-      progress.pass(site, door, shares[at])
+      progress.pass(site, door, counts[at])
     }
 
     prove splits_crowd_of(site, is_open, progress.through, space, crowd)
@@ -160,8 +160,8 @@ pub spec fn has_one_factor(site: Building, space: Int) -> Bool {
   }
 }
 
-// Whether a door's share by width is over its capacity even when it's rounded down.
-pub spec fn has_too_large_a_share(
+// Whether a door's portion of its crowd is over its capacity even when it's rounded down.
+pub spec fn has_too_large_a_portion(
   site: Building,
   is_open: [Bool],
   through: [People],

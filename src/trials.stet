@@ -121,12 +121,12 @@ pub fn Trial.run(
   }
 
   // Where they do, an overloaded door's crowd was too large for that space's doors together, or
-  // else their factors differ and its share was too large before any rounding up.
+  // else their factors differ and its portion was too large before any rounding up.
   claim not stands or every overload in result.overloads {
     evacuation.leaving(site, result.flow.through, site.doors[overload.door].from)
         > first_counts.room_to_leave(site, open_doors(site, closed), site.doors[overload.door].from)
       or (not first_counts.has_one_factor(site, site.doors[overload.door].from)
-        and first_counts.has_too_large_a_share(
+        and first_counts.has_too_large_a_portion(
           site,
           open_doors(site, closed),
           result.flow.through,
@@ -175,7 +175,7 @@ pub fn Trial.run(
   is_open = open_doors(site, closed)
   var flow = rounding.split_by_width(site, loads, is_open), instead_of: List<People>? = none
   var too_small = List<Bottleneck>()
-  if may_direct and not directing.has_room(site, flow) {
+  if may_direct and directing.is_needed(site, flow) {
     match directing.find(site, loads, is_open, flow) {
       :directed(sharing) => instead_of = replace(edit flow, sharing).through
       :too_small(found) => too_small = found
