@@ -35,7 +35,7 @@ spec fn load_of(loads: [People], space: Int) -> Int { loads.get(space) else 0 }
 
 spec fn capacity_of(site: Building, at: Int) -> Int {
   door = site.doors.get(at) else return 0
-  door.width.units / site.per_person(door)
+  site.spec_capacity(door)
 }
 
 // Divides the trapped spaces into parts that no door joins, in the order of their first spaces.

@@ -282,6 +282,13 @@ pub spec fn Building.per_person(self, door: Door) -> Int {
   if door.stair_factor is some(factor) { factor.units } else { @width_per_person.units }
 }
 
+// A door's capacity, as claims have it. This is kept apart from `capacity`, which it checks.
+pub spec fn Building.spec_capacity(self, door: Door) -> Int { door.width.units / @per_person(door) }
+
+pub spec fn Building.is_over_capacity(self, door: Door, people: Int) -> Bool {
+  people * @per_person(door) > door.width.units
+}
+
 // The most people that a door is wide enough for.
 pub fn Building.capacity(self, door: Door) -> Int {
   claim result * @per_person(door) <= door.width.units < (result + 1) * @per_person(door)

@@ -33,7 +33,7 @@ pub fn find(site: Building, loads: [People], is_open: [Bool]) -> Evacuation {
   // **No door is overloaded while there's room** at the doors beside it, unless their factors
   // differ and its portion is too large before any rounding up.
   claim every at, door in site.doors {
-    result.through[at] <= door.width.units / site.per_person(door)
+    result.through[at] <= site.spec_capacity(door)
       or leaving(site, result.through, door.from) > room_to_leave(site, is_open, door.from)
       or (not has_one_factor(site, door.from)
         and has_too_large_a_portion(site, is_open, result.through, door))
@@ -170,7 +170,7 @@ pub spec fn has_too_large_a_portion(
   not crowds.rounds_down_to_at_most(
     leaving(site, through, door.from) * door.width.units,
     evacuation.width_to_leave(site, is_open, door.from),
-    door.width.units / site.per_person(door),
+    site.spec_capacity(door),
   )
 }
 
@@ -181,7 +181,7 @@ pub spec fn room_to_leave(site: Building, is_open: [Bool], space: Int) -> Int {
 
 spec fn room_at(site: Building, is_open: [Bool], space: Int, door: Int) -> Int {
   if is_usable(site, is_open, door) and site.doors[door].from == space {
-    site.doors[door].width.units / site.per_person(site.doors[door])
+    site.spec_capacity(site.doors[door])
   } else {
     0
   }
@@ -196,14 +196,15 @@ proof fn overloaded_only_if_full(site: Building, is_open: [Bool], through: [Peop
   spec space = site.doors[door].from
   spec width = site.doors[door].width.units
   spec per_person = site.per_person(site.doors[door])
-  claim through[door] <= width / per_person
+  spec capacity = site.spec_capacity(site.doors[door])
+  claim through[door] <= capacity
     or leaving(site, through, space) > room_to_leave(site, is_open, space)
     or not has_one_factor(site, space)
 
-  if through[door] <= width / per_person or not has_one_factor(site, space) { return }
+  if through[door] <= capacity or not has_one_factor(site, space) { return }
   prove every at, other in site.doors {
     if other.from == space and is_usable(site, is_open, at) {
-      through[at] >= other.width.units / per_person
+      through[at] >= site.spec_capacity(other)
     }
   } by {
     crowds.full_beside_overloaded(through[door], width, through[at], other.width.units, per_person)

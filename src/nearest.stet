@@ -225,12 +225,7 @@ proof fn trap_earns_less(
 pub fn door_limits(site: Building, is_open: [Bool]) -> List<People> {
   claim result.size == site.doors.size
   claim every at, door in site.doors {
-    result[at]
-      == if evacuation.is_usable(site, is_open, at) {
-        door.width.units / site.per_person(door)
-      } else {
-        0
-      }
+    result[at] == if evacuation.is_usable(site, is_open, at) { site.spec_capacity(door) } else { 0 }
   }
 
   has_route = routes.spaces_leading_to(site, is_open, site.outside())

@@ -1,4 +1,4 @@
-// The new door check: which doors are too narrow for all who pass through, and who feeds them.
+// The new door check: which doors are overloaded by all who pass through, and who feeds them.
 import ./building { Building }
 import ./evacuation { Evacuation }
 import ./older { People }
@@ -8,16 +8,12 @@ import ./routes
 // These are positions among a building's doors and spaces.
 pub data Overload { door: Size, fed_by: List<Size> }
 
-pub spec fn is_too_narrow(site: Building, door: building.Door, people: Int) -> Bool {
-  people * site.per_person(door) > door.width.units
-}
-
 pub fn find(site: Building, loads: [People], flow: Evacuation) -> List<Overload> {
   proved require evacuation.accounts_for(flow, site, loads)
 
   // **Every overloaded door is found,** and no other.
   claim every at, door in site.doors {
-    result.any(overload => overload.door == at) == is_too_narrow(site, door, flow.through[at])
+    result.any(overload => overload.door == at) == site.is_over_capacity(door, flow.through[at])
   }
 
   // **Each names the rooms feeding it,** and there's always at least one.
@@ -33,10 +29,10 @@ pub fn find(site: Building, loads: [People], flow: Evacuation) -> List<Overload>
       overload.door < at and names_feeders(overload, site, loads, is_used)
     }
 
-    // Of the doors so far, exactly those that are too narrow have been listed.
+    // Of the doors so far, exactly those that are overloaded have been listed.
     invariant every done in 0..at {
       overloads.any(overload => overload.door == done)
-        == is_too_narrow(site, site.doors[done], flow.through[done])
+        == site.is_over_capacity(site.doors[done], flow.through[done])
     }
 
     if flow.through[at] <= site.capacity(door) { continue }

@@ -1,21 +1,24 @@
 // The split by width. Rounding each crowd in its own space can add up along a route, so those first
 // counts are corrected if they'd pass a door that's too narrow, or overload one that isn't.
-import ./building { Building }
+import ./building { Building, Door }
 import ./evacuation { Evacuation }
 import ./first_counts
 import ./nearest
 import ./older { People }
-import ./overloads
 import ./shares
 import ./sharings { Range }
 
-// Whether these counts overload just the doors that are too narrow for their shares.
+// Whether a door's exact share, rounded down, is over its capacity.
+pub spec fn is_too_narrow(site: Building, door: Door, share: Range) -> Bool {
+  site.is_over_capacity(door, share.least)
+}
+
+// Whether these counts overload just the doors that are too narrow.
 pub spec fn may_stand(flow: Evacuation, site: Building, rounded: [Range]) -> Bool {
   flow.through.size == site.doors.size
     and rounded.size == site.doors.size
     and every at, door in site.doors {
-      overloads.is_too_narrow(site, door, flow.through[at])
-        == overloads.is_too_narrow(site, door, rounded[at].least)
+      site.is_over_capacity(door, flow.through[at]) == is_too_narrow(site, door, rounded[at])
     }
 }
 
@@ -66,10 +69,10 @@ pub fn split_by_width(site: Building, loads: [People], is_open: [Bool]) -> Evacu
 
   // Whichever it is, a door that's too narrow is overloaded, and one with room for its share isn't.
   claim every at, door in site.doors {
-    if overloads.is_too_narrow(site, door, result.through[at]) {
-      overloads.is_too_narrow(site, door, door_shares[at].most)
+    if site.is_over_capacity(door, result.through[at]) {
+      site.is_over_capacity(door, door_shares[at].most)
     } else {
-      not overloads.is_too_narrow(site, door, door_shares[at].least)
+      not is_too_narrow(site, door, door_shares[at])
     }
   }
 
@@ -86,6 +89,7 @@ pub fn split_by_width(site: Building, loads: [People], is_open: [Bool]) -> Evacu
   flow
 }
 
+// This is kept apart from `may_stand`, which checks it.
 fn stands(flow: Evacuation, site: Building, rounded: [Range]) -> Bool {
   require flow.through.size == site.doors.size and rounded.size == site.doors.size
   claim result == may_stand(flow, site, rounded)

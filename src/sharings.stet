@@ -2,7 +2,6 @@
 import ./building { Building }
 import ./evacuation { Evacuation }
 import ./older { People }
-import ./overloads
 import ./routes
 
 // The fewest and the most people that a door may carry.
@@ -22,7 +21,7 @@ pub spec fn is_sharing(flow: Evacuation, site: Building, loads: [People], is_ope
 
 pub spec fn fits(flow: Evacuation, site: Building) -> Bool {
   flow.through.size == site.doors.size
-    and every at, door in site.doors { not overloads.is_too_narrow(site, door, flow.through[at]) }
+    and every at, door in site.doors { not site.is_over_capacity(door, flow.through[at]) }
 }
 
 pub spec fn is_fitting_sharing(

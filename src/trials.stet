@@ -103,7 +103,7 @@ pub fn Trial.run(
   // **Every overloaded door is found,** and no other, and each names the rooms feeding it.
   claim every at, door in site.doors {
     result.overloads.any(overload => overload.door == at)
-      == overloads.is_too_narrow(site, door, result.flow.through[at])
+      == site.is_over_capacity(door, result.flow.through[at])
   }
 
   claim every overload in result.overloads {
@@ -115,7 +115,7 @@ pub fn Trial.run(
   // **Rounding up fails a door only if no sharing fits** that gives every door its share, and only
   // if the first counts don't stand.
   claim every overload in result.overloads {
-    overloads.is_too_narrow(site, site.doors[overload.door], rounded[overload.door].least)
+    rounding.is_too_narrow(site, site.doors[overload.door], rounded[overload.door])
       or (not stands
         and rounding.none_fits_with_shares(site, loads, open_doors(site, closed), rounded))
   }
@@ -160,9 +160,7 @@ pub fn Trial.run(
 
   // **It passes exactly when** every door is wide enough, and every occupied room has a route.
   claim result.passes()
-    == ((every at, door in site.doors {
-      not overloads.is_too_narrow(site, door, result.flow.through[at])
-    })
+    == ((every at, door in site.doors { not site.is_over_capacity(door, result.flow.through[at]) })
       and every space, load in loads {
         load == 0 or routes.leads_to(site, open_doors(site, closed), space, site.spaces.size)
       })
