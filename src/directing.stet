@@ -12,12 +12,13 @@ pub type Outcome = directed(Evacuation) | too_small(List<Bottleneck>)
 pub fn find(site: Building, loads: [People], is_open: [Bool], by_width: Evacuation) -> Outcome {
   proved require sharings.is_sharing(by_width, site, loads, is_open)
 
-  // **Directing never loses or invents anyone, overloads a door or uses one that's closed.**
-  claim if result is :directed(flow) { sharings.is_fitting_sharing(flow, site, loads, is_open) }
-
-  // **No sharing that fits changes less.**
+  // **The directed counts are a sharing that fits,** and no other that fits changes less.
   claim if result is :directed(flow) {
-    sharings.changes_least(flow.through, by_width.through, site, loads, is_open)
+    sharings.is_nearest(
+      flow,
+      by_width,
+      other => sharings.is_fitting_sharing(other, site, loads, is_open),
+    )
   }
 
   // Otherwise **no sharing fits,** and each bottleneck holds more people than its doors can take.

@@ -5,32 +5,12 @@ import ./evacuation { Evacuation }
 import ./older { People }
 import ./rerouting
 import ./routes
-import ./sharings { Range }
+import ./sharings { Range, is_sharing_within }
 
 pub type Nearest =
   | found(Evacuation)
   // Whether each space, and the outside, is in a set that the ranges don't let everyone leave.
   | trapped(List<Bool>)
-
-// Whether this sharing is within the ranges, and no other that is changes less.
-pub spec fn is_nearest(
-  flow: Evacuation,
-  site: Building,
-  loads: [People],
-  is_open: [Bool],
-  ranges: [Range],
-  start: Evacuation,
-) -> Bool {
-  sharings.is_sharing(flow, site, loads, is_open)
-    and sharings.is_within(flow.through, ranges)
-    and every other: Evacuation {
-      if sharings.is_sharing(other, site, loads, is_open)
-          and sharings.is_within(other.through, ranges) {
-        sharings.change(flow.through, start.through)
-          <= sharings.change(other.through, start.through)
-      }
-    }
-}
 
 pub fn find(
   site: Building,
@@ -43,12 +23,16 @@ pub fn find(
   proved require ranges.size == site.doors.size
     and every door, range in ranges { evacuation.is_usable(site, is_open, door) or range.most == 0 }
 
-  claim if result is :found(flow) { is_nearest(flow, site, loads, is_open, ranges, start) }
+  claim if result is :found(flow) {
+    sharings.is_nearest(
+      flow,
+      start,
+      other => is_sharing_within(other, site, loads, is_open, ranges),
+    )
+  }
+
   claim if result is :trapped(_) {
-    every flow: Evacuation {
-      not (sharings.is_sharing(flow, site, loads, is_open)
-        and sharings.is_within(flow.through, ranges))
-    }
+    every flow: Evacuation { not is_sharing_within(flow, site, loads, is_open, ranges) }
   }
 
   (through, prices) = match rerouting.propose(site, ranges, start.through) {
@@ -59,8 +43,7 @@ pub fn find(
       }
 
       prove every other: Evacuation {
-        not (sharings.is_sharing(other, site, loads, is_open)
-          and sharings.is_within(other.through, ranges))
+        not is_sharing_within(other, site, loads, is_open, ranges)
       } by {
         sharings.all_earn_the_same(start, other, site, loads, is_open, prices_of(is_trapped))
         trap_earns_less(site, ranges, start.through, other.through, is_trapped)
@@ -77,8 +60,7 @@ pub fn find(
   }
 
   prove every other: Evacuation {
-    if sharings.is_sharing(other, site, loads, is_open)
-        and sharings.is_within(other.through, ranges) {
+    if is_sharing_within(other, site, loads, is_open, ranges) {
       sharings.change(flow.through, start.through) <= sharings.change(other.through, start.through)
     }
   } by {

@@ -6,7 +6,7 @@ import ./first_counts
 import ./nearest
 import ./older { People }
 import ./shares
-import ./sharings { Range }
+import ./sharings { Range, is_nearest }
 
 // Whether a door's exact share, rounded down, is over its capacity.
 pub spec fn is_too_narrow(site: Building, door: Door, share: Range) -> Bool {
@@ -54,18 +54,22 @@ pub fn split_by_width(site: Building, loads: [People], is_open: [Bool]) -> Evacu
   claim if may_stand(uncorrected, site, door_shares) { result == uncorrected }
 
   // Otherwise, if some sharing fits and gives every door its share, **the nearest is used.**
-  claim may_stand(uncorrected, site, door_shares) or every other: Evacuation {
-    if fits_with_shares(other, site, loads, is_open, door_shares) {
-      fits_with_shares(result, site, loads, is_open, door_shares)
-        and sharings.change(result.through, uncorrected.through)
-          <= sharings.change(other.through, uncorrected.through)
-    }
-  }
+  claim may_stand(uncorrected, site, door_shares)
+    or none_fits_with_shares(site, loads, is_open, door_shares)
+    or is_nearest(
+      result,
+      uncorrected,
+      other => fits_with_shares(other, site, loads, is_open, door_shares),
+    )
 
   // If none does, **each share is rounded up or down,** as near to the first counts as can be.
   claim may_stand(uncorrected, site, door_shares)
     or fits_with_shares(result, site, loads, is_open, door_shares)
-    or nearest.is_nearest(result, site, loads, is_open, door_shares, uncorrected)
+    or is_nearest(
+      result,
+      uncorrected,
+      other => sharings.is_sharing_within(other, site, loads, is_open, door_shares),
+    )
 
   // Whichever it is, a door that's too narrow is overloaded, and one with room for its share isn't.
   claim every at, door in site.doors {
@@ -111,13 +115,10 @@ fn nearest_that_fits(
 ) -> Evacuation? {
   require rounded.size == site.doors.size
   proved require sharings.is_sharing(first, site, loads, is_open)
-  claim if result is some(flow) { fits_with_shares(flow, site, loads, is_open, rounded) }
-  claim every other: Evacuation {
-    if fits_with_shares(other, site, loads, is_open, rounded) {
-      result is some(flow)
-        and sharings.change(flow.through, first.through)
-          <= sharings.change(other.through, first.through)
-    }
+  claim if result is some(flow) {
+    is_nearest(flow, first, other => fits_with_shares(other, site, loads, is_open, rounded))
+  } else {
+    none_fits_with_shares(site, loads, is_open, rounded)
   }
 
   limits = nearest.door_limits(site, is_open)

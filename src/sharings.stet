@@ -37,6 +37,43 @@ pub spec fn none_fits(site: Building, loads: [People], is_open: [Bool]) -> Bool 
   every flow: Evacuation { not is_fitting_sharing(flow, site, loads, is_open) }
 }
 
+pub spec fn is_within(through: [People], ranges: [Range]) -> Bool {
+  through.size == ranges.size
+    and every door, range in ranges { range.least <= through[door] <= range.most }
+}
+
+pub spec fn is_sharing_within(
+  flow: Evacuation,
+  site: Building,
+  loads: [People],
+  is_open: [Bool],
+  ranges: [Range],
+) -> Bool {
+  is_sharing(flow, site, loads, is_open) and is_within(flow.through, ranges)
+}
+
+// The sum, over all doors, of how far each count is from where it started.
+pub spec fn change(through: [People], start: [People]) -> Int {
+  range_list(0, start.size).sum(at => change_at(through, start, at))
+}
+
+pub spec fn change_at(through: [People], start: [People], at: Int) -> Int {
+  ((through.get(at) else 0) - (start.get(at) else 0)).abs()
+}
+
+// Whether this sharing is allowed, and no other that's allowed changes `start` less.
+pub spec fn is_nearest(
+  flow: Evacuation,
+  start: Evacuation,
+  is_allowed: fn(Evacuation) -> Bool,
+) -> Bool {
+  is_allowed(flow) and every other: Evacuation {
+    if is_allowed(other) {
+      change(flow.through, start.through) <= change(other.through, start.through)
+    }
+  }
+}
+
 // What everyone earns together, if passing through a door earns the fall in price across it.
 // There's a price for each space, and one for the outside.
 pub spec fn earnings(site: Building, through: [People], prices: [Int]) -> Int {
@@ -108,34 +145,6 @@ proof fn only_its_ends_count(site: Building, through: [People], prices: [Int], a
       - if door.to < end { prices[door.to] * through[at] } else { 0 }
 
   if end > 0 { only_its_ends_count(site, through, prices, at, end - 1) }
-}
-
-// The sum, over all doors, of how far each count is from where it started.
-pub spec fn change(through: [People], start: [People]) -> Int {
-  range_list(0, start.size).sum(at => change_at(through, start, at))
-}
-
-pub spec fn change_at(through: [People], start: [People], at: Int) -> Int {
-  ((through.get(at) else 0) - (start.get(at) else 0)).abs()
-}
-
-pub spec fn changes_least(
-  through: [People],
-  by_width: [People],
-  site: Building,
-  loads: [People],
-  is_open: [Bool],
-) -> Bool {
-  every other: Evacuation {
-    if is_fitting_sharing(other, site, loads, is_open) {
-      change(through, by_width) <= change(other.through, by_width)
-    }
-  }
-}
-
-pub spec fn is_within(through: [People], ranges: [Range]) -> Bool {
-  through.size == ranges.size
-    and every door, range in ranges { range.least <= through[door] <= range.most }
 }
 
 pub proof fn all_earn_the_same(

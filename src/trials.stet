@@ -57,12 +57,10 @@ pub fn Trial.run(
 
   // **No sharing that fits changes less.**
   claim if result.is_directed() {
-    sharings.changes_least(
-      result.flow.through,
-      by_width.through,
-      site,
-      loads,
-      open_doors(site, closed),
+    sharings.is_nearest(
+      result.flow,
+      by_width,
+      other => sharings.is_fitting_sharing(other, site, loads, open_doors(site, closed)),
     )
   }
 
