@@ -17,8 +17,8 @@ pub data Door {
   stair_factor: Measure?,  // the width per person, if it's a stair
 }
 
-// Every door leads to a later space, so no route can be circular. The doors are in the order of the
-// spaces that they leave.
+// Rule 8: **Circular routes are refused.** Every door leads to a later space, so a Building can't
+// have one. The doors are in the order of the spaces that they leave.
 pub type Building {
   pub readonly spaces: List<Space>,
   pub readonly doors: List<Door>,
@@ -103,7 +103,7 @@ pub fn Building.new(plan: Plan, code: Code) -> Building {
   // **A plan with no rooms is refused,** and no other is refused for that reason.
   claim (fails :no_rooms) == plan.rooms.is_empty()
 
-  // **A space at the end of a name never makes a second room, corridor or door.**
+  // Rule 9: **A space at the end of a name never makes a second room, corridor or door.**
   claim if succeeds {
     differ_when_trimmed(plan.rooms.map(room => room.name) + plan.corridors)
   }

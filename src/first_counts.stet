@@ -6,22 +6,14 @@ import ./evacuation { Evacuation, is_usable, leaving }
 import ./older { People }
 import ./positions
 import ./routes
+import ./sharings
 
 pub fn find(site: Building, loads: [People], is_open: [Bool]) -> Evacuation {
   require loads.size == site.spaces.size and is_open.size == site.doors.size
-  claim evacuation.accounts_for(result, site, loads)
+  claim sharings.is_sharing(result, site, loads, is_open)
 
-  // The people who remain are exactly those whose own room has no route.
-  claim every space, load in loads {
-    result.remaining[space]
-      == if routes.leads_to(site, is_open, space, site.outside()) { 0 } else { load }
-  }
-
-  claim every door, people in result.through { is_open[door] or people == 0 }
-
-  // **Each crowd divides by width** between the usable doors, and takes no others.
+  // **Each crowd is split in its own space,** between the usable doors.
   claim every space in 0..loads.size { splits_its_crowd(site, is_open, result.through, space) }
-  claim every door, people in result.through { is_usable(site, is_open, door) or people == 0 }
 
   // **With no stairs, no door is skipped.** Nor is one if every door out of its space is a stair.
   claim every space in 0..loads.size {
@@ -98,12 +90,7 @@ pub fn find(site: Building, loads: [People], is_open: [Bool]) -> Evacuation {
 
 // Whether a space's crowd is divided between all of its usable doors as `crowds.split` has it, by
 // their own widths.
-pub spec fn splits_its_crowd(
-  site: Building,
-  is_open: [Bool],
-  through: [People],
-  space: Int,
-) -> Bool {
+spec fn splits_its_crowd(site: Building, is_open: [Bool], through: [People], space: Int) -> Bool {
   splits_crowd_of(site, is_open, through, space, leaving(site, through, space))
 }
 
@@ -136,7 +123,7 @@ spec fn splits_crowd_of(
 }
 
 // Whether it's divided just as it would be if no door were ever skipped for being full.
-pub spec fn skips_no_door(site: Building, is_open: [Bool], through: [People], space: Int) -> Bool {
+spec fn skips_no_door(site: Building, is_open: [Bool], through: [People], space: Int) -> Bool {
   through.size == site.doors.size and every a, door in site.doors {
     every b, other in site.doors {
       if door.from == space
@@ -150,7 +137,7 @@ pub spec fn skips_no_door(site: Building, is_open: [Bool], through: [People], sp
 }
 
 // Whether the doors out of a space all have the same width per person, as they do with no stairs.
-pub spec fn has_one_factor(site: Building, space: Int) -> Bool {
+spec fn has_one_factor(site: Building, space: Int) -> Bool {
   every door in site.doors {
     every other in site.doors {
       if door.from == space and other.from == space {
@@ -161,7 +148,7 @@ pub spec fn has_one_factor(site: Building, space: Int) -> Bool {
 }
 
 // Whether a door's portion of its crowd is over its capacity even when it's rounded down.
-pub spec fn has_too_large_a_portion(
+spec fn has_too_large_a_portion(
   site: Building,
   is_open: [Bool],
   through: [People],
@@ -175,7 +162,7 @@ pub spec fn has_too_large_a_portion(
 }
 
 // How many people the usable doors out of a space are wide enough for, together.
-pub spec fn room_to_leave(site: Building, is_open: [Bool], space: Int) -> Int {
+spec fn room_to_leave(site: Building, is_open: [Bool], space: Int) -> Int {
   range_list(0, site.doors.size).sum(at => room_at(site, is_open, space, at))
 }
 

@@ -38,7 +38,7 @@ fn run(options: Options) -> Bool {
     last Plan.read returned given_plan and last Code.read returned given_code
   }
 
-  // What's inspected is the building that was made from the plan, with Python's answer about it.
+  // Rule 10: What's inspected is that building, with Python's answer about it.
   claim before inspect(inspected, given, _) {
     last Building.new returned built
       and built == inspected
@@ -49,7 +49,7 @@ fn run(options: Options) -> Bool {
 
   claim if succeeds { last inspect returned passes and passes == result }
 
-  // **There's no verdict unless at least one person was counted.**
+  // Rule 11: **There's no verdict unless at least one person was counted.**
   claim before inspect(_, given, _) { given.loads.sum() >= 1 }
 
   claim before inspect(_, _, may_direct) { may_direct == options.directed }

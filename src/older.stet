@@ -31,7 +31,7 @@ pub fn survey(site: Building) -> Survey {
 
   claim if succeeds { 1 <= result.loads.sum() <= Int.max_value() }
 
-  // **The answer is Python's,** about this building, and is passed on unchanged.
+  // Rule 10: **The loads and the older verdicts are Python's,** about this building, unchanged.
   claim before Older.check(spaces, doors, width_per_person) {
     spaces == site.spaces and doors == site.doors and width_per_person == site.width_per_person
   }

@@ -8,18 +8,24 @@ import ./routes
 // These are positions among a building's doors and spaces.
 pub data Overload { door: Size, fed_by: List<Size> }
 
+// Whether this has every overloaded door and no other, once each, with the rooms feeding it.
+pub spec fn are_listed(
+  found: [Overload],
+  site: Building,
+  loads: [People],
+  flow: Evacuation,
+) -> Bool {
+  flow.through.size == site.doors.size
+    and (every at, door in site.doors {
+      found.any(overload => overload.door == at) == site.is_over_capacity(door, flow.through[at])
+    })
+    and positions.is_in_order(found.map(overload => overload.door), site.doors.size)
+    and every overload in found { names_feeders(overload, site, loads, doors_in_use(flow)) }
+}
+
 pub fn find(site: Building, loads: [People], flow: Evacuation) -> List<Overload> {
   proved require evacuation.accounts_for(flow, site, loads)
-
-  // **Every overloaded door is found,** and no other.
-  claim every at, door in site.doors {
-    result.any(overload => overload.door == at) == site.is_over_capacity(door, flow.through[at])
-  }
-
-  // **Each names the rooms feeding it,** and there's always at least one.
-  claim every overload in result { names_feeders(overload, site, loads, doors_in_use(flow)) }
-
-  claim positions.is_in_order(result.map(overload => overload.door), site.doors.size)
+  claim are_listed(result, site, loads, flow)
 
   is_used = doors_in_use(flow)
   ways_in = routes.doors_into_each(site, is_used)
@@ -45,7 +51,7 @@ pub fn find(site: Building, loads: [People], flow: Evacuation) -> List<Overload>
   overloads
 }
 
-pub fn doors_in_use(flow: Evacuation) -> List<Bool> {
+fn doors_in_use(flow: Evacuation) -> List<Bool> {
   claim result.size == flow.through.size
   claim every door, people in flow.through { result[door] == (people > 0) }
 
@@ -53,11 +59,11 @@ pub fn doors_in_use(flow: Evacuation) -> List<Bool> {
 }
 
 // Crowds mix where they meet, so a room feeds every door that people use beyond a space it feeds.
-pub spec fn feeds(site: Building, loads: [People], is_used: [Bool], room: Int, space: Int) -> Bool {
+spec fn feeds(site: Building, loads: [People], is_used: [Bool], room: Int, space: Int) -> Bool {
   0 <= room < loads.size and loads[room] > 0 and routes.leads_to(site, is_used, room, space)
 }
 
-pub spec fn names_feeders(
+spec fn names_feeders(
   overload: Overload,
   site: Building,
   loads: [People],

@@ -1,4 +1,5 @@
-// One run of the new check, and how its verdicts compare with the older ones.
+// One run of the new check, which README.md calls a case, and how its verdicts compare with the
+// older ones.
 import ./bottlenecks { Bottleneck }
 import ./building { Building }
 import ./directing
@@ -6,11 +7,10 @@ import ./evacuation { Evacuation }
 import ./first_counts
 import ./older { People, Survey }
 import ./overloads { Overload }
-import ./positions
 import ./rounding
 import ./routes
 import ./shares
-import ./sharings
+import ./sharings { is_fitting_sharing, is_nearest }
 
 pub data Trial {
   closed: Size?,  // the exit that's unavailable, if any
@@ -20,150 +20,86 @@ pub data Trial {
   bottlenecks: List<Bottleneck>,  // if directing was tried, and no sharing fits
 }
 
+// The rules are numbered as in NOTES.md.
 pub fn Trial.run(
   site: Building,
   loads: [People],
   closed: Size? = none,
   may_direct: Bool = false,
 ) -> Trial {
-  claim result.closed == closed and evacuation.accounts_for(result.flow, site, loads)
+  spec open = open_doors(site, closed)
+  spec first = first_counts.find(site, loads, open)
+  spec rounded = shares.rounded(site, loads, open)
+  spec by_width = rounding.split_by_width(site, loads, open)
 
-  // **Nobody leaves by an unavailable exit.**
-  claim every door, people in result.flow.through { closed != door or people == 0 }
+  // Rule 1: **Nobody is lost or invented.**
+  claim result.closed == closed and sharings.is_sharing(result.flow, site, loads, open)
 
-  // **Nobody is said to have no route while they have one** by the other doors.
-  claim every space, load in loads {
-    result.flow.remaining[space]
-      == if routes.leads_to(site, open_doors(site, closed), space, site.spaces.size) {
-        0
-      } else {
-        load
-      }
+  // Rule 2: **Every overloaded door is reported,** and names the rooms feeding it.
+  claim overloads.are_listed(result.overloads, site, loads, result.flow)
+
+  // Rule 3: **A stair is held to the stair factor.**
+  claim every at, door in site.doors {
+    if door.stair_factor is some(factor)
+        and result.flow.through[at] * factor.units > door.width.units {
+      not result.passes() and result.is_overloaded(at)
+    }
   }
 
-  // **Without the option, nobody is directed and no bottleneck is named.** Nor with it, if the
+  // Rule 4: **Verdicts follow the exact shares.**
+  claim every at, door in site.doors {
+    if shares.exact(site, loads, open, at).is_at_most(site.spec_capacity(door)) {
+      not result.is_overloaded(at)
+    }
+  }
+
+  claim result.is_directed() or every at, door in site.doors {
+    if shares.exact(site, loads, open, at).is_at_least(site.spec_capacity(door) + 1) {
+      not result.passes() and result.is_overloaded(at)
+    }
+  }
+
+  // Rule 5: **Rounding up overloads a door only as a last resort.**
+  claim every overload in result.overloads {
+    rounding.is_too_narrow(site, site.doors[overload.door], rounded[overload.door])
+      or rounding.none_fits_with_shares(site, loads, open, rounded)
+  }
+
+  // Rule 6: **Directing has to be asked for, and never overloads a door.** It isn't tried if the
   // split by width fits.
-  spec by_width = rounding.split_by_width(site, loads, open_doors(site, closed))
   claim if not may_direct or sharings.fits(by_width, site) {
     not result.is_directed() and result.bottlenecks.is_empty()
   }
 
-  // **Directing never overloads a door,** and the counts that it replaces are those by width.
-  claim if result.instead_of is some(counts) {
-    sharings.fits(result.flow, site)
-      and result.bottlenecks.is_empty()
-      and counts == by_width.through
-  }
-
-  // **No sharing that fits changes less.**
   claim if result.is_directed() {
-    sharings.is_nearest(
-      result.flow,
-      by_width,
-      other => sharings.is_fitting_sharing(other, site, loads, open_doors(site, closed)),
-    )
+    sharings.fits(result.flow, site) and result.bottlenecks.is_empty()
   }
 
-  // **With the option, a door is overloaded only if no sharing fits.** Then a bottleneck is named.
+  // Rule 7: **With `--directed`, a door is overloaded only if no sharing fits.**
   claim if may_direct and result.overloads.size > 0 {
-    sharings.none_fits(site, loads, open_doors(site, closed)) and result.bottlenecks.size > 0
+    sharings.none_fits(site, loads, open) and result.bottlenecks.size > 0
   }
 
-  // **Each bottleneck holds more people than its doors can take.**
-  claim every bottleneck in result.bottlenecks {
-    bottleneck.is_real(site, loads, open_doors(site, closed))
+  claim every bottleneck in result.bottlenecks { bottleneck.is_real(site, loads, open) }
+
+  // The counts are the split by width, or if directed, the nearest to it that fit.
+  claim if result.instead_of is some(counts) {
+    counts == by_width.through
+      and is_nearest(result.flow, by_width, other => is_fitting_sharing(other, site, loads, open))
+  } else {
+    result.flow == by_width
   }
 
-  // **Unless it's directed, the counts are the split by width.**
-  claim result.is_directed() or result.flow == by_width
+  // So where the first counts stand, all that `first_counts.find` claims holds here too.
+  claim if rounding.may_stand(first, site, rounded) { result.is_directed() or result.flow == first }
 
-  // Where the first counts stand, **each crowd divides by width** between the doors that still lead
-  // out.
-  spec rounded = shares.rounded(site, loads, open_doors(site, closed))
-  spec stands =
-    rounding.may_stand(first_counts.find(site, loads, open_doors(site, closed)), site, rounded)
-  claim result.is_directed() or not stands or every space in 0..loads.size {
-    first_counts.splits_its_crowd(site, open_doors(site, closed), result.flow.through, space)
-  }
-
-  // **With no stairs, no door is skipped.** Nor is one if every door out of its space is a stair.
-  claim result.is_directed() or not stands or every space in 0..loads.size {
-    if first_counts.has_one_factor(site, space) {
-      first_counts.skips_no_door(site, open_doors(site, closed), result.flow.through, space)
-    }
-  }
-
-  // Directed or not, a crowd takes only doors that still lead out.
-  claim every door, people in result.flow.through {
-    evacuation.is_usable(site, open_doors(site, closed), door) or people == 0
-  }
-
-  // **Every overloaded door is found,** and no other, and each names the rooms feeding it.
-  claim every at, door in site.doors {
-    result.overloads.any(overload => overload.door == at)
-      == site.is_over_capacity(door, result.flow.through[at])
-  }
-
-  claim every overload in result.overloads {
-    overloads.names_feeders(overload, site, loads, overloads.doors_in_use(result.flow))
-  }
-
-  claim positions.is_in_order(result.overloads.map(overload => overload.door), site.doors.size)
-
-  // **Rounding up fails a door only if no sharing fits** that gives every door its share, and only
-  // if the first counts don't stand.
-  claim every overload in result.overloads {
-    rounding.is_too_narrow(site, site.doors[overload.door], rounded[overload.door])
-      or (not stands
-        and rounding.none_fits_with_shares(site, loads, open_doors(site, closed), rounded))
-  }
-
-  // Where they do, an overloaded door's crowd was too large for that space's doors together, or
-  // else their factors differ and its portion was too large before any rounding up.
-  claim not stands or every overload in result.overloads {
-    evacuation.leaving(site, result.flow.through, site.doors[overload.door].from)
-        > first_counts.room_to_leave(site, open_doors(site, closed), site.doors[overload.door].from)
-      or (not first_counts.has_one_factor(site, site.doors[overload.door].from)
-        and first_counts.has_too_large_a_portion(
-          site,
-          open_doors(site, closed),
-          result.flow.through,
-          site.doors[overload.door],
-        ))
-  }
-
-  // **A door whose exact share is a whole person or more over its capacity never passes,** unless
-  // people are directed.
-  claim result.is_directed() or every at, door in site.doors {
-    if shares.exact(site, loads, open_doors(site, closed), at)
-        .is_at_least(site.capacity(door) + 1) {
-      not result.passes() and result.overloads.any(overload => overload.door == at)
-    }
-  }
-
-  // **A door whose exact share is within its capacity is never overloaded.**
-  claim every at, door in site.doors {
-    if shares.exact(site, loads, open_doors(site, closed), at).is_at_most(site.capacity(door)) {
-      not result.overloads.any(overload => overload.door == at)
-    }
-  }
-
-  // **A stair never passes for more people than the stair factor allows,** directed or not.
-  claim every at, door in site.doors {
-    if door.stair_factor is some(factor)
-        and result.flow.through[at] * factor.units > door.width.units {
-      not result.passes() and result.overloads.any(overload => overload.door == at)
-    }
-  }
-
-  // **It passes exactly when** every door is wide enough, and every occupied room has a route.
+  // It passes exactly when the counts fit and every occupied room has a route, so a pass never
+  // leaves anyone inside.
   claim result.passes()
-    == ((every at, door in site.doors { not site.is_over_capacity(door, result.flow.through[at]) })
-      and every space, load in loads {
-        load == 0 or routes.leads_to(site, open_doors(site, closed), space, site.spaces.size)
-      })
+    == (sharings.fits(result.flow, site) and every space, load in loads {
+      load == 0 or routes.leads_to(site, open, space, site.spaces.size)
+    })
 
-  // So a pass never leaves anyone inside.
   claim if result.passes() {
     evacuation.entering(site, result.flow.through, site.spaces.size) == loads.sum()
   }
@@ -200,6 +136,10 @@ pub fn Trial.passes(self) -> Bool {
 
 pub fn Trial.is_directed(self) -> Bool { @instead_of is not none }
 
+spec fn Trial.is_overloaded(self, door: Int) -> Bool {
+  @overloads.any(overload => overload.door == door)
+}
+
 // A door that nobody takes, such as one into a dead end, hasn't been shown to be wide enough.
 pub type Verdict = wide_enough | overloaded | unused
 
@@ -208,7 +148,7 @@ pub fn Trial.verdicts(self) -> List<Verdict> {
   claim result.size == @flow.through.size
   claim every door, verdict in result {
     verdict
-      == if @overloads.any(overload => overload.door == door) {
+      == if @is_overloaded(door) {
         Verdict.overloaded
       } else if @flow.through[door] == 0 {
         Verdict.unused
@@ -234,7 +174,7 @@ pub table difference(older_passes: Bool, verdict: Verdict) -> Difference? {
 
 // Whether the older check passes a door that's overloaded in this trial.
 pub spec fn Trial.shows_overlooked(self, survey: Survey, door: Int) -> Bool {
-  survey.doors_pass.get(door) == true and @overloads.any(overload => overload.door == door)
+  survey.doors_pass.get(door) == true and @is_overloaded(door)
 }
 
 // What the trials have found so far. The trials themselves aren't kept, since their lists of rooms
